@@ -1,0 +1,20 @@
+# Notes
+
+## Open questions
+- **What records a person as dead?** SPEC.md doesn't say. Here it's a date of death, an interment,
+  or `"dead": true`, in that person's own entry. Great age doesn't count, and nor does sharing a name
+  with someone who is buried. If the entry casts doubt on itself, the person is treated as living.
+- **May a visitor learn that a plot has a living deed holder?** Here they may not. Such a plot reads
+  just as one with no holder does.
+- **Should a dead holder's address be shown?** It's often a living relative's too, so the file has
+  no place for contact details.
+
+## Rules that must always hold
+1. Nobody can learn anything about a living deed holder, not even from a count or a failed search.
+2. If my relative is recorded as dead, asking for their name or their plot finds them, and gives
+   their own dates and plot.
+3. When several people match, I get the candidates, and the server never picks one for me.
+4. A list that leaves anyone out says so, with the true total.
+5. A slow or overlong request is cut off, and doesn't keep me waiting for my answer.
+6. I send one line, get one answer in plain text, and the connection closes.
+7. A damaged file is refused whole, so no answer comes from part of one.
