@@ -1,0 +1,41 @@
+// plot-whois --listen HOST:PORT --records FILE
+//
+// A WHOIS server (RFC 3912) for a cemetery's plots and burials.
+
+import cli
+import io
+import net
+import tasks
+import server/config
+import server/listener
+import ./directory { Directory }
+import ./records
+import ./talk
+
+data Options is cli.Cli {
+  listen: net.Address,  // where clients connect (WHOIS uses port 43)
+  records: cli.File,    // the cemetery's records, in JSON
+}
+
+fn load(file: cli.File) -> Directory {
+  all = records.parse(io.read(file.path())) catch e {
+    fail config.exit_error(2, "can't use {file}: {e}")
+  }
+
+  Directory.new(all)
+}
+
+// The exit code is 2 for a bad option or a bad file, and 1 for any other failure.
+fn main() {
+  Options { listen: address, records: file } = cli.read<Options>("plot-whois")
+  cemetery = load(file)
+  has_listened = listener.serve(
+    address.host,
+    address.port,
+    talk.options,
+    port => Console.line("listening on {address.line_with_port(port)}"),
+    connection => talk.handle_connection(edit connection, cemetery),
+    talk.send_goodbye,
+  )
+  if not has_listened { tasks.quit(1) }
+}

@@ -1,0 +1,32 @@
+// Reduces what people write to a form in which spellings of the same thing are equal.
+import text_search
+import unicode
+
+// Returns the words of a text, without case or accents. An apostrophe is dropped, and any other
+// punctuation ends a word. So does a change between letters and digits.
+pub fn words(text: Str) -> List<Text> {
+  var spaced = "", was_digit = false
+  for char in text_search.fold(unicode.nfkc(text)).chars {
+    if is_apostrophe(char) or unicode.is_default_ignorable(char) { continue }
+    if char.is_digit() != was_digit { spaced.push(' ') }
+    was_digit = char.is_digit()
+    is_in_word = unicode.is_printable(char) and not unicode.is_punctuation_or_symbol(char)
+    spaced.push_char(if is_in_word { char } else { ' ' })
+  }
+
+  spaced.words().map(word => copy word)
+}
+
+fn is_apostrophe(char: Char) -> Bool { char is '\'' | '`' | '‘' | '’' | 'ʻ' | 'ʼ' }
+
+// Returns a key that's the same for every way of writing one plot's number.
+pub fn plot_key(number: Str) -> Text { words(number).join("-") }
+
+expect words("  SMITH-Jones,Zoë\tA. ") == ["smith", "jones", "zoe", "a"]
+expect words("O'Brien O’Brien") == ["obrien", "obrien"]
+expect words("Jose\u{301} Łukasz Strauß Bjørn") == ["jose", "lukasz", "strauss", "bjorn"]
+expect words("Иванов 王伟 प्रिया") == ["иванов", "王伟", "प्रिया"]
+expect words("*?\u{1b}\u{0}").is_empty()
+
+expect plot_key(each("A-12", "a12", " A / 12 ", "Ａ１２")) == "a-12"
+expect plot_key("1-12") != plot_key("11-2")
