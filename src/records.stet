@@ -1,5 +1,6 @@
 // The file that the cemetery supplies, and the checks that it has to pass.
 import json { Json }
+import ./dates { PartialDate }
 import ./spelling
 
 const max_text_size = 200
@@ -15,16 +16,41 @@ fn is_label(text: Str) -> Bool {
 }
 
 pub data Plot is Json { number: Label, location: Label? }
-pub data Records is Json { cemetery: Label, plots: List<Plot> }
 
-// A position counts from 0, as it does in the path of a JSON error.
-pub type Mistake = plot_without_digit(plot: Int) | repeated_plot(plot: Int)
+// A burial that has taken place. `plot` is a plot's number.
+pub data Interment is Json { plot: Label, date: PartialDate? }
+
+// Someone who is buried here, holds a deed, or both.
+pub data Person is Json {
+  name: Label,
+  born: PartialDate?,
+  died: PartialDate?,
+  dead: Bool?,  // for a death whose date isn't known
+  interment: Interment?,
+  deeds: List<Label> = [],  // the numbers of the plots
+}
+
+pub data Records is Json { cemetery: Label, plots: List<Plot>, people: List<Person> }
+
+// A position counts from 0, as it does in the path of a JSON error. A mistake holds no text from
+// the file, so that a living person's name doesn't reach the log.
+pub type Mistake =
+  | plot_without_digit(plot: Int)
+  | repeated_plot(plot: Int)
+  | name_without_word(person: Int)
+  | no_plot(person: Int)
+  | unknown_plot(person: Int)
+  | repeated_deed(person: Int)
 
 pub Mistake is Shown {
   fn text(self) -> LogLine {
     match self {
       :plot_without_digit(at) => "plots[{at}] needs a digit in its number"
       :repeated_plot(at) => "plots[{at}] has the number of an earlier plot"
+      :name_without_word(at) => "people[{at}] has a name that nobody could search for"
+      :no_plot(at) => "people[{at}] needs an interment or a deed"
+      :unknown_plot(at) => "people[{at}] names a plot that isn't in plots"
+      :repeated_deed(at) => "people[{at}] has two deeds to one plot"
     }
   }
 }
@@ -32,11 +58,13 @@ pub Mistake is Shown {
 // Unknown fields are refused, so that a misspelled one isn't silently lost.
 pub fn parse(file: [u8]) -> Records {
   all = json.decode_strict<Records>(file)
-  check_plots(all.plots)
+  plot_keys = check_plots(all.plots)
+  for at, person in all.people { check_person(person, at, plot_keys) }
   all
 }
 
-fn check_plots(plots: [Plot]) {
+// Returns the plots' keys.
+fn check_plots(plots: [Plot]) -> Set<Text> {
   var keys = Set<Text>()
   for at, plot in plots {
     key = spelling.plot_key(plot.number)
@@ -45,4 +73,16 @@ fn check_plots(plots: [Plot]) {
     if not key.bytes.any(byte => byte.is_digit()) { fail Mistake.plot_without_digit(at) }
     if not keys.add(key) { fail Mistake.repeated_plot(at) }
   }
+
+  keys
+}
+
+fn check_person(person: Person, at: Int, plot_keys: Set<Text>) {
+  if spelling.words(person.name).is_empty() { fail Mistake.name_without_word(at) }
+
+  var keys = person.deeds.map(number => spelling.plot_key(number))
+  if Set.of(keys).size < keys.size { fail Mistake.repeated_deed(at) }
+  if person.interment is some(interment) { keys.push(spelling.plot_key(interment.plot)) }
+  if keys.is_empty() { fail Mistake.no_plot(at) }
+  if not keys.all(key => plot_keys.has(key)) { fail Mistake.unknown_plot(at) }
 }

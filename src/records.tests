@@ -1,4 +1,6 @@
-fn with_plots(plots: Str) -> Records { parse(`{"cemetery": "Elm Hill", "plots": [` + plots + "]}") }
+fn with_plots(plots: Str) -> Records {
+  parse(`{"cemetery": "Elm Hill", "people": [], "plots": [` + plots + "]}")
+}
 
 expect with_plots(`{"number": "A-1"}, {"number": "A-11", "location": "By the gate"}`).plots.size
   == 2
@@ -13,4 +15,21 @@ test "text that could forge a line of a reply is refused" {
   location = each("", "  ", "a\r\nPlot: B-2", "\u{1b}[2J", "\u{202e}", "x".repeat(201))
   plot = json.object().put("number", "A-1").put("location", location).finish()
   expect with_plots(plot) fails json.Error { path: "plots[0].location", .. }
+}
+
+fn with_person(fields: Str) -> Records {
+  parse(`{"cemetery": "Elm Hill", "plots": [{"number": "A-1"}], "people": [{` + fields + "}]}")
+}
+
+expect with_person(`"name": "Ann", "interment": {"plot": "a1"}, "deeds": ["A-1"]`).people.size == 1
+
+expect with_person(`"name": "?", "deeds": ["A-1"]`) fails Mistake.name_without_word(0)
+expect with_person(`"name": "Ann", "died": "1980"`) fails Mistake.no_plot(0)
+expect with_person(`"name": "Ann", "deeds": ["A-2"]`) fails Mistake.unknown_plot(0)
+expect with_person(`"name": "Ann", "interment": {"plot": "A-2"}`) fails Mistake.unknown_plot(0)
+expect with_person(`"name": "Ann", "deeds": ["A-1", "a1"]`) fails Mistake.repeated_deed(0)
+
+test "a death that's stated unclearly is refused" {
+  death = each(`"died": ""`, `"died": "no"`, `"dead": "no"`, `"dead": false, "dead": true`)
+  expect with_person(`"name": "Ann", "deeds": ["A-1"], ` + death) fails json.Error { .. }
 }
