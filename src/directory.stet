@@ -1,17 +1,58 @@
-// What the server knows, arranged for looking things up.
-import ./records { Label, Plot, Records }
+// What visitors may know, arranged for looking things up.
+import ./index { Index }
+import ./privacy { PublicRecords }
+import ./records { Label, Person, Plot }
 import ./spelling
 
+// The most interments that one plot's answer lists, and likewise its deed holders.
+const max_in_plot = 200
+
+// An item in an index is a position in `people`.
 pub type Directory {
   pub readonly cemetery: Label,
   plots: Map<Text, Plot>,  // by plot key
+  people: List<Person>,
+  by_grave: Index,
+  by_deed: Index,
 }
 
-pub fn Directory.new(all: Records) -> Directory {
-  Directory {
-    cemetery: all.cemetery,
-    plots: Map.of(all.plots, plot => (spelling.plot_key(plot.number), plot)),
+// The first few of the people that were found, and how many were found in all.
+pub data Listing { shown: List<Person>, total: Size }
+
+pub fn Directory.new(public: PublicRecords) -> Directory {
+  people = public.people.sorted_by(person => listing_order(person))
+  var by_grave = Index.new(), by_deed = Index.new()
+  for person in people {
+    by_grave.add(grave_keys(person))
+    by_deed.add(deed_keys(person))
   }
+
+  plots = Map.of(public.plots, plot => (spelling.plot_key(plot.number), plot))
+  Directory { cemetery: public.cemetery, plots, people, by_grave, by_deed }
 }
+
+// People are listed by year of death, or else of burial, and those with neither come last.
+fn listing_order(person: Person) -> Int {
+  date = person.died else person.interment?.date else return Int.max_value()
+  date.year_number()
+}
+
+fn grave_keys(person: Person) -> List<Text> {
+  if person.interment is some(interment) { [spelling.plot_key(interment.plot)] } else { [] }
+}
+
+fn deed_keys(person: Person) -> List<Text> { person.deeds.map(number => spelling.plot_key(number)) }
 
 pub fn Directory.plot(self, number: Str) -> read Plot? { @plots.get(spelling.plot_key(number)) }
+
+pub fn Directory.buried_in(self, plot: Plot) -> Listing {
+  list(@people, @by_grave.with_key(spelling.plot_key(plot.number)), max_in_plot)
+}
+
+pub fn Directory.holders_of(self, plot: Plot) -> Listing {
+  list(@people, @by_deed.with_key(spelling.plot_key(plot.number)), max_in_plot)
+}
+
+fn list(people: [Person], found: [Size], limit: Size) -> Listing {
+  Listing { shown: found.first_items(limit).map(at => people[at]), total: found.size }
+}

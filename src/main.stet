@@ -6,9 +6,11 @@ import cli
 import io
 import net
 import tasks
+import time
 import server/config
 import server/listener
 import ./directory { Directory }
+import ./privacy
 import ./records
 import ./talk
 
@@ -22,7 +24,14 @@ fn load(file: cli.File) -> Directory {
     fail config.exit_error(2, "can't use {file}: {e}")
   }
 
-  Directory.new(all)
+  today = time.date(Clock.now())
+  for at, person in all.people {
+    if privacy.standing(person, today) is :doubtful {
+      Log.line("people[{at}] is treated as living, since its record of death is in doubt")
+    }
+  }
+
+  Directory.new(privacy.publish(all, today))
 }
 
 // The exit code is 2 for a bad option or a bad file, and 1 for any other failure.

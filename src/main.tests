@@ -1,13 +1,15 @@
 // These tests run the real main on a simulated network and clock.
-import server/scenarios { checkpoint, close, run_command, send_sigterm, write_bytes }
+import server/scenarios { checkpoint, close, run_command, send_sigterm, start, write_bytes }
 
 const sample: [u8] = embed "../sample/elm-hill.json"
 
-fn with_server(scenario: fn()) {
+fn with_server(scenario: fn()) { with_records(sample, scenario) }
+
+fn with_records(file: [u8], scenario: fn()) {
   scenarios.run(
     main,
     settings: ["--listen", "127.0.0.1:8090", "--records", "records.json"],
-    files: [("records.json", sample)],
+    files: [("records.json", file)],
     scenario,
   )
 }
@@ -33,10 +35,75 @@ test "a plot is found however its number is written" with scenarios {
       expect ask(number) == from_elm_hill("""
         Plot:        B-7
         Location:    Beside the chapel
+
+        % No interments are listed.
+
+        % Deed holders are shown only if they are recorded as dead.
         """)
     }
 
     expect ask("B-77") == from_elm_hill(no_match)
+  })
+}
+
+test "a plot shows who is buried there and when, and its dead deed holders" with scenarios {
+  with_server(() => {
+    expect ask("A-12") == from_elm_hill("""
+      Plot:        A-12
+      Location:    North lawn, row 3
+
+      Interment:   John Smith
+      Born:        1901-07-14
+      Died:        1980-03-02
+      Buried:      1980-03-06
+
+      Interment:   Mary Smith (née O'Brien)
+      Born:        1903-05
+      Died:        1991-11-20
+      Buried:      1991-11-25
+
+      Deed holder: John Smith
+      Born:        1901-07-14
+      Died:        1980-03-02
+
+      % Deed holders are shown only if they are recorded as dead.
+      """)
+  })
+}
+
+test "a living holder stays hidden beside a dead one of the same name" with scenarios {
+  with_server(() => {
+    text = ask("A-13")
+    expect text.count("Deed holder: John Smith") == 1
+    expect text.contains("1901") and not text.contains("1958")
+  })
+}
+
+// Returns a file that has one plot, A-1, and these people.
+fn one_plot_with(people: [Text]) -> Text {
+  `{"cemetery": "Elm Hill", "plots": [{"number": "A-1"}], "people": [` + people.join(",") + "]}"
+}
+
+test "a doubtful death is hidden, and logged without the name" with scenarios {
+  file = one_plot_with([`{"name": "Ann Lee", "died": "9999-12-31", "deeds": ["A-1"]}`])
+  with_records(file, () => {
+    since = checkpoint()
+    start([])
+    expect not ask("A-1").contains("Lee")
+    expect since.was_logged("people[0] is treated as living") and not since.was_logged("Lee")
+  })
+}
+
+test "a crowded plot's lists say when they're cut short" with scenarios {
+  count = each(200, 201)
+  person = `{"name": "Ann Lee", "interment": {"plot": "A-1"}, "deeds": ["A-1"]}`
+  with_records(one_plot_with(List.filled(count, person)), () => {
+    text = ask("A-1")
+    expect text.count("Interment: ") == 200 and text.count("Deed holder: ") == 200
+    expect text.count("cut short") == if count == 200 { 0 } else { 2 }
+    for what in ["interments", "deed holders"] {
+      expect text.contains("it shows 200 of 201 {what}.") == (count == 201)
+    }
   })
 }
 

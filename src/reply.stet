@@ -1,7 +1,8 @@
 // Turns a query into the text that's sent back. A line that begins with % is a remark, as is usual
 // in WHOIS.
-import ./directory { Directory }
-import ./records { Plot }
+import ./dates { PartialDate }
+import ./directory { Directory, Listing }
+import ./records { Person, Plot }
 
 const value_column = 13
 
@@ -10,6 +11,9 @@ const help = """
   % Case, accents and punctuation don't matter.
 
   """
+
+// Every plot's answer ends with this, so it doesn't reveal which plots have a living holder.
+const privacy_notice = "% Deed holders are shown only if they are recorded as dead.\n"
 
 pub fn answer(cemetery: Directory, line: [u8]) -> Text {
   query = line.utf8() else return refusal("the query isn't UTF-8. Try it without accents")
@@ -20,14 +24,47 @@ pub fn refusal(reason: Str) -> Text { "% Error: {reason}.\r\n" }
 
 fn body(cemetery: Directory, query: Str) -> Text {
   if query is "" | "?" or query.equals_no_case_ascii("help") { return help }
-  if cemetery.plot(query) is some(plot) { return describe_plot(plot) }
+  if cemetery.plot(query) is some(plot) { return describe_plot(cemetery, plot) }
   "% No match. Send \"help\" to see how to ask.\n"
 }
 
-fn describe_plot(plot: Plot) -> Text {
-  var text = field("Plot", plot.number)
+fn describe_plot(cemetery: Directory, plot: Plot) -> Text {
+  var text = plot_fields("Plot", plot)
+  buried = cemetery.buried_in(plot)
+  if buried.total == 0 { text.add("\n% No interments are listed.\n") }
+  for person in buried.shown {
+    text.add("\n{person_fields("Interment", person)}{date_field("Buried", person.interment?.date)}")
+  }
+
+  text.add(cut_short_notice(buried, "interments"))
+
+  holders = cemetery.holders_of(plot)
+  for person in holders.shown { text.add("\n{person_fields("Deed holder", person)}") }
+  text.add(cut_short_notice(holders, "deed holders"))
+
+  "{text}\n{privacy_notice}"
+}
+
+// Returns nothing if the list is whole.
+fn cut_short_notice(listing: Listing, what: Str) -> Text {
+  if listing.shown.size == listing.total { return "" }
+  "\n% This list was cut short: it shows {listing.shown.size} of {listing.total} {what}.\n"
+}
+
+fn plot_fields(title: Str, plot: Plot) -> Text {
+  var text = field(title, plot.number)
   if plot.location is some(location) { text.add(field("Location", location)) }
   text
+}
+
+fn person_fields(title: Str, person: Person) -> Text {
+  field(title, person.name) + date_field("Born", person.born) + date_field("Died", person.died)
+}
+
+fn date_field(name: Str, date: PartialDate?) -> Text { field(name, date_text(date)) }
+
+fn date_text(date: PartialDate?) -> Text {
+  if date is some(known) { "{known}" } else { "unknown" }
 }
 
 fn field(name: Str, value: Str) -> Text { "{"{name}:".pad_end(value_column)}{value}\n" }

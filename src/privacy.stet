@@ -1,0 +1,37 @@
+// Decides who may be shown. Everyone else is dropped here, before anything is indexed or counted,
+// so the code that answers queries has nothing to give away.
+import time
+import ./dates { PartialDate }
+import ./records { Label, Person, Plot, Records }
+
+// Only `publish` can make one of these, and a Directory can be made from nothing else.
+pub type PublicRecords {
+  pub readonly cemetery: Label,
+  pub readonly plots: List<Plot>,
+  pub readonly people: List<Person>,
+}
+
+pub fn publish(all: Records, today: time.Date) -> PublicRecords {
+  people = all.people.filter(person => standing(person, today) is :dead)
+  PublicRecords { cemetery: all.cemetery, plots: all.plots, people }
+}
+
+// A doubtful person is treated as living, but their entry needs the cemetery's attention.
+pub type Standing = living | dead | doubtful
+
+pub fn standing(person: Person, today: time.Date) -> Standing {
+  has_sign_of_death = person.dead == true or person.died is not none or person.interment is not none
+  if not has_sign_of_death { return :living }
+
+  is_contradicted = person.dead == false
+    or is_impossible(person.died, person.born, today)
+    or is_impossible(person.interment?.date, person.born, today)
+  if is_contradicted { :doubtful } else { :dead }
+}
+
+// Databases often fill in a living person's date of death with 9999-12-31 or 1900-01-01.
+fn is_impossible(event: PartialDate?, born: PartialDate?, today: time.Date) -> Bool {
+  date = event else return false
+  PartialDate.day(today).is_surely_before(date)
+    or (born is some(birth) and date.is_surely_before(birth))
+}

@@ -1,0 +1,23 @@
+import json
+
+// The standing on 2027-01-06 of a deed holder who was born in 1950.
+fn standing_with(fields: Str) -> Standing {
+  person = json.decode<Person>(`{"name": "Ann", "born": "1950", ` + fields + "}")
+  standing(person, time.Date { year: 2027, month: 1, day: 6 })
+}
+
+expect standing_with(`"deeds": ["A-1"]`) == :living
+expect standing_with(`"dead": false`) == :living
+expect standing_with(`"dead": null, "died": null, "interment": null`) == :living
+
+expect standing_with(`"dead": true`) == :dead
+expect standing_with(`"interment": {"plot": "A-1"}`) == :dead
+expect standing_with(`"died": "` + each("1950-01-01", "2027", "2027-01-06") + `"`) == :dead
+
+expect standing_with(`"died": "` + each("1900-01-01", "2027-01-07", "9999") + `"`) == :doubtful
+expect standing_with(`"dead": true, "died": "9999-12-31"`) == :doubtful
+expect standing_with(`"dead": false, "died": "1980"`) == :doubtful
+expect standing_with(`"dead": false, "interment": {"plot": "A-1"}`) == :doubtful
+
+expect standing_with(`"interment": {"plot": "A-1", "date": "` + each("1949", "2027-02") + `"}`)
+  == :doubtful
