@@ -4,6 +4,8 @@ import ./privacy { PublicRecords }
 import ./records { Label, Person, Plot }
 import ./spelling
 
+const max_candidates = 50
+
 // The most interments that one plot's answer lists, and likewise its deed holders.
 const max_in_plot = 200
 
@@ -14,6 +16,7 @@ pub type Directory {
   people: List<Person>,
   by_grave: Index,
   by_deed: Index,
+  by_term: Index,
 }
 
 // The first few of the people that were found, and how many were found in all.
@@ -21,14 +24,15 @@ pub data Listing { shown: List<Person>, total: Size }
 
 pub fn Directory.new(public: PublicRecords) -> Directory {
   people = public.people.sorted_by(person => listing_order(person))
-  var by_grave = Index.new(), by_deed = Index.new()
+  var by_grave = Index.new(), by_deed = Index.new(), by_term = Index.new()
   for person in people {
     by_grave.add(grave_keys(person))
     by_deed.add(deed_keys(person))
+    by_term.add(search_terms(person))
   }
 
   plots = Map.of(public.plots, plot => (spelling.plot_key(plot.number), plot))
-  Directory { cemetery: public.cemetery, plots, people, by_grave, by_deed }
+  Directory { cemetery: public.cemetery, plots, people, by_grave, by_deed, by_term }
 }
 
 // People are listed by year of death, or else of burial, and those with neither come last.
@@ -43,6 +47,15 @@ fn grave_keys(person: Person) -> List<Text> {
 
 fn deed_keys(person: Person) -> List<Text> { person.deeds.map(number => spelling.plot_key(number)) }
 
+// A person is found by each word of their name, its initial, and the year of each of their dates.
+fn search_terms(person: Person) -> List<Text> {
+  words = spelling.words(person.name)
+  dates = [person.born, person.died, person.interment?.date]
+  words
+    + words.filter_map(word => spelling.initial(word))
+    + dates.filter_map(date => date.map(known => "{known.year_number()}"))
+}
+
 pub fn Directory.plot(self, number: Str) -> read Plot? { @plots.get(spelling.plot_key(number)) }
 
 pub fn Directory.buried_in(self, plot: Plot) -> Listing {
@@ -51,6 +64,11 @@ pub fn Directory.buried_in(self, plot: Plot) -> Listing {
 
 pub fn Directory.holders_of(self, plot: Plot) -> Listing {
   list(@people, @by_deed.with_key(spelling.plot_key(plot.number)), max_in_plot)
+}
+
+// Finds the people who have every one of these terms, which are from `spelling.words`.
+pub fn Directory.search(self, terms: [Text]) -> Listing {
+  list(@people, @by_term.with_all(terms), max_candidates)
 }
 
 fn list(people: [Person], found: [Size], limit: Size) -> Listing {

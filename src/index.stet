@@ -19,6 +19,25 @@ pub fn Index.with_key(self, key: Str) -> [Size] {
   if @items_by_key.get(key) is some(items) { items } else { [] }
 }
 
+// Returns the items that have all of these keys, in ascending order. It starts from the rarest key,
+// so a common one costs little.
+pub fn Index.with_all(self, keys: [Text]) -> List<Size> {
+  rarest = keys.min_by(key => @with_key(key).size) else return []
+  var found = copy @with_key(rarest)
+  for key in keys {
+    if key == rarest { continue }
+    items = @with_key(key)
+    found.retain(item => is_among(item, items))
+  }
+
+  found
+}
+
+// `items` is in ascending order.
+pub fn is_among(item: Size, items: [Size]) -> Bool {
+  items.get(items.partition_point(other => other < item)) == item
+}
+
 test "an item is listed once under each of its keys" {
   var index = Index.new()
   index.add(["a", "b", "a"])
@@ -26,4 +45,16 @@ test "an item is listed once under each of its keys" {
   index.add(["a"])
   expect index.with_key("a") == [0, 2] and index.with_key("b") == [0]
   expect index.with_key("c").is_empty()
+}
+
+type Key = a | b | c | d
+
+test "a search finds the same items as a scan" (items: List<List<Key>>, wanted: List<Key>) {
+  var index = Index.new(), expected = List<Size>()
+  for at, keys in items {
+    index.add(keys.map(key => copy key.name))
+    if not wanted.is_empty() and wanted.all(key => keys.has(key)) { expected.push(at) }
+  }
+
+  expect index.with_all(wanted.map(key => copy key.name)) == expected
 }

@@ -1,4 +1,5 @@
 // These tests run the real main on a simulated network and clock.
+import json
 import server/scenarios { checkpoint, close, run_command, send_sigterm, start, write_bytes }
 
 const sample: [u8] = embed "../sample/elm-hill.json"
@@ -104,6 +105,91 @@ test "a crowded plot's lists say when they're cut short" with scenarios {
     for what in ["interments", "deed holders"] {
       expect text.contains("it shows 200 of 201 {what}.") == (count == 201)
     }
+  })
+}
+
+test "one match gets the person's dates, grave and deeds" with scenarios {
+  with_server(() => {
+    expect ask("John Smith 1980") == from_elm_hill("""
+      Name:        John Smith
+      Born:        1901-07-14
+      Died:        1980-03-02
+      Buried:      1980-03-06
+      Plot:        A-12
+      Location:    North lawn, row 3
+
+      Deed to:     A-12
+      Location:    North lawn, row 3
+
+      Deed to:     A-13
+      Location:    North lawn, row 3
+      """)
+    expect ask("zoe muller") == from_elm_hill("""
+      Name:        Zoë Müller
+      Born:        unknown
+      Died:        unknown
+      % No interment is listed here.
+
+      Deed to:     C-1
+      """)
+  })
+}
+
+test "a name matches by whole words and initials, in any order" with scenarios {
+  with_server(() => {
+    for query in ["SMITH, Mary", "M. Smith", "mary obrien", "O’Brien 1903", "mary mary 1903-1991"] {
+      expect ask(query).contains("Name:        Mary Smith (née O'Brien)\r\n")
+    }
+
+    for query in ["Mar Smith", "Mary Jones", "Mary Smith 1980", "*", "1"] {
+      expect ask(query) == from_elm_hill(no_match)
+    }
+  })
+}
+
+test "several matches are listed with their dates and plots" with scenarios {
+  with_server(() => {
+    expect ask("smith") == from_elm_hill("""
+      % 3 people match. Ask again with a plot number, a fuller name or a year.
+
+      Name                      Born        Died        Buried      Plot  Deeds
+      John Albert Smith         1930        1944        unknown     A-13  -
+      John Smith                1901-07-14  1980-03-02  1980-03-06  A-12  A-12, A-13
+      Mary Smith (née O'Brien)  1903-05     1991-11-20  1991-11-25  A-12  -
+      """)
+  })
+}
+
+test "a living holder can't be searched for, and isn't counted" with scenarios {
+  with_server(() => {
+    for query in ["Priya Raman", "p", "1971", "John Smith 1958"] {
+      expect ask(query) == from_elm_hill(no_match)
+    }
+
+    expect ask("John Smith").contains("% 2 people match.")
+  })
+}
+
+fn buried(name: Str, year: Int) -> Text {
+  interment = json.object().put("plot", "A-1").put("date", "{year}")
+  json.object().put("name", name).object("interment", interment).finish()
+}
+
+test "a long list of candidates is cut short, and a year reaches the rest" with scenarios {
+  count = each(50, 51)
+  with_records(one_plot_with(List.filled_by(count, at => buried("Ann Lee", 1900 + at))), () => {
+    text = ask("lee")
+    expect text.contains("% {count} people match.") and text.count("Ann Lee") == 50
+    expect text.contains("cut short") == (count == 51)
+    expect text.ends_with("it shows 50 of 51 people.\r\n") == (count == 51)
+    expect ask("lee {1899 + count}").contains("Buried:      {1899 + count}")
+  })
+}
+
+// The listener closes a connection that begins as HTTP does.
+test "a name that looks like an HTTP method is still a name" with scenarios {
+  with_records(one_plot_with([buried("Emily Post", 1960), buried("Edith Head", 1981)]), () => {
+    expect ask("POST EMILY").contains("Emily Post") and ask("HEAD E").contains("Edith Head")
   })
 }
 

@@ -1,14 +1,17 @@
 // Turns a query into the text that's sent back. A line that begins with % is a remark, as is usual
 // in WHOIS.
+import unicode
 import ./dates { PartialDate }
 import ./directory { Directory, Listing }
 import ./records { Person, Plot }
+import ./spelling
 
 const value_column = 13
 
 const help = """
-  % Send one line with a plot number, such as A-12.
-  % Case, accents and punctuation don't matter.
+  % Send one line with a plot number, such as A-12, or a name, such as John Smith.
+  % Part of a name will do, as in Smith or J Smith. Case and accents don't matter.
+  % To narrow a search, add a year of birth, death or burial, as in John Smith 1980.
 
   """
 
@@ -25,7 +28,53 @@ pub fn refusal(reason: Str) -> Text { "% Error: {reason}.\r\n" }
 fn body(cemetery: Directory, query: Str) -> Text {
   if query is "" | "?" or query.equals_no_case_ascii("help") { return help }
   if cemetery.plot(query) is some(plot) { return describe_plot(cemetery, plot) }
-  "% No match. Send \"help\" to see how to ask.\n"
+
+  found = cemetery.search(spelling.words(query))
+  match found.shown {
+    [] => "% No match. Send \"help\" to see how to ask.\n"
+    [person] => describe_person(cemetery, person)
+    else => list_candidates(found)
+  }
+}
+
+fn describe_person(cemetery: Directory, person: Person) -> Text {
+  var text = person_fields("Name", person)
+  if person.interment is some(interment) {
+    text.add(date_field("Buried", interment.date))
+    text.add(plot_fields("Plot", plot_named(cemetery, interment.plot)))
+  } else {
+    text.add("% No interment is listed here.\n")
+  }
+
+  for number in person.deeds {
+    text.add("\n{plot_fields("Deed to", plot_named(cemetery, number))}")
+  }
+
+  text
+}
+
+fn list_candidates(found: Listing) -> Text {
+  var rows: List<List<Text>> = [["Name", "Born", "Died", "Buried", "Plot", "Deeds"]]
+  for person in found.shown { rows.push(candidate_row(person)) }
+
+  "% {found.total} people match. Ask again with a plot number, a fuller name or a year.\n\n"
+    + unicode.format_table(rows, [])
+    + cut_short_notice(found, "people")
+}
+
+fn candidate_row(person: Person) -> List<Text> {
+  [
+    person.name,
+    date_text(person.born),
+    date_text(person.died),
+    if person.interment is some(interment) { date_text(interment.date) } else { "-" },
+    person.interment?.plot else "-",
+    if person.deeds.is_empty() { "-" } else { person.deeds.join(", ") },
+  ]
+}
+
+fn plot_named(cemetery: Directory, number: Str) -> read Plot {
+  cemetery.plot(number) else panic("records.parse checks that a person's plots exist")
 }
 
 fn describe_plot(cemetery: Directory, plot: Plot) -> Text {

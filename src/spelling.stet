@@ -19,6 +19,13 @@ pub fn words(text: Str) -> List<Text> {
 
 fn is_apostrophe(char: Char) -> Bool { char is '\'' | '`' | '‘' | '’' | 'ʻ' | 'ʼ' }
 
+// Takes a word from `words`. A number has no initial.
+pub fn initial(word: Str) -> Text? {
+  if is_number(word) { none } else { copy unicode.first_graphemes(word, 1) }
+}
+
+pub fn is_number(word: Str) -> Bool { word.bytes.all(byte => byte.is_digit()) }
+
 // Returns a key that's the same for every way of writing one plot's number.
 pub fn plot_key(number: Str) -> Text { words(number).join("-") }
 
@@ -27,6 +34,8 @@ expect words("O'Brien O’Brien") == ["obrien", "obrien"]
 expect words("Jose\u{301} Łukasz Strauß Bjørn") == ["jose", "lukasz", "strauss", "bjorn"]
 expect words("Иванов 王伟 प्रिया") == ["иванов", "王伟", "प्रिया"]
 expect words("*?\u{1b}\u{0}").is_empty()
+
+expect initial("john") == "j" and initial("王伟") == "王" and initial("12") is none
 
 expect plot_key(each("A-12", "a12", " A / 12 ", "Ａ１２")) == "a-12"
 expect plot_key("1-12") != plot_key("11-2")
