@@ -17,6 +17,7 @@ pub type Directory {
   by_grave: Index,
   by_deed: Index,
   by_term: Index,
+  by_whole_name: Index,
 }
 
 // The first few of the people that were found, and how many were found in all.
@@ -24,15 +25,19 @@ pub data Listing { shown: List<Person>, total: Size }
 
 pub fn Directory.new(public: PublicRecords) -> Directory {
   people = public.people.sorted_by(person => listing_order(person))
-  var by_grave = Index.new(), by_deed = Index.new(), by_term = Index.new()
+  var by_grave = Index.new()
+  var by_deed = Index.new()
+  var by_term = Index.new()
+  var by_whole_name = Index.new()
   for person in people {
     by_grave.add(grave_keys(person))
     by_deed.add(deed_keys(person))
     by_term.add(search_terms(person))
+    by_whole_name.add([whole_name_key(spelling.words(person.name))])
   }
 
   plots = Map.of(public.plots, plot => (spelling.plot_key(plot.number), plot))
-  Directory { cemetery: public.cemetery, plots, people, by_grave, by_deed, by_term }
+  Directory { cemetery: public.cemetery, plots, people, by_grave, by_deed, by_term, by_whole_name }
 }
 
 // People are listed by year of death, or else of burial, and those with neither come last.
@@ -56,6 +61,10 @@ fn search_terms(person: Person) -> List<Text> {
     + dates.filter_map(date => date.map(known => "{known.year_number()}"))
 }
 
+fn whole_name_key(words: [Text]) -> Text {
+  words.filter(word => not spelling.is_number(word)).sorted().join(" ")
+}
+
 pub fn Directory.plot(self, number: Str) -> read Plot? { @plots.get(spelling.plot_key(number)) }
 
 pub fn Directory.buried_in(self, plot: Plot) -> Listing {
@@ -68,7 +77,14 @@ pub fn Directory.holders_of(self, plot: Plot) -> Listing {
 
 // Finds the people who have every one of these terms, which are from `spelling.words`.
 pub fn Directory.search(self, terms: [Text]) -> Listing {
-  list(@people, @by_term.with_all(terms), max_candidates)
+  found = @by_term.with_all(terms)
+
+  // Exact names come first. Someone who is plain John Smith has no fuller name to ask for, so he
+  // mustn't be crowded out by those who do.
+  exact = @by_whole_name.with_key(whole_name_key(terms))
+  ranked = found.filter(at => index.is_among(at, exact))
+    + found.filter(at => not index.is_among(at, exact))
+  list(@people, ranked, max_candidates)
 }
 
 fn list(people: [Person], found: [Size], limit: Size) -> Listing {

@@ -186,6 +186,17 @@ test "a long list of candidates is cut short, and a year reaches the rest" with 
   })
 }
 
+test "an exact name isn't crowded out by longer ones" with scenarios {
+  people = List.filled(60, buried("Ann Marie Lee", 1900)) + [buried("Ann Lee", 1900)]
+  with_records(one_plot_with(people), () => {
+    for query in ["Ann Lee", "Lee, Ann 1900"] {
+      text = ask(query)
+      expect text.contains("% 61 people match.")
+      expect text.lines()[5].starts_with("Ann Lee ") and text.count("Ann Marie Lee") == 49
+    }
+  })
+}
+
 // The listener closes a connection that begins as HTTP does.
 test "a name that looks like an HTTP method is still a name" with scenarios {
   with_records(one_plot_with([buried("Emily Post", 1960), buried("Edith Head", 1981)]), () => {
