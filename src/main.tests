@@ -1,5 +1,6 @@
 // These tests run the real main on a simulated network and clock.
 import json
+import tasks
 import server/scenarios { checkpoint, close, run_command, send_sigterm, start, write_bytes }
 
 const sample: [u8] = embed "../sample/elm-hill.json"
@@ -213,6 +214,60 @@ test "an empty query gets help, and one that isn't UTF-8 gets an error" with sce
     for query in ["", "?", "HELP"] { expect ask(query).contains("% Send one line") }
     expect exchange([0x4d, 0xfc, '\r', '\n'])
       == "% Error: the query isn't UTF-8. Try it without accents.\r\n"
+  })
+}
+
+test "an overlong line is cut off, even if it never ends" with scenarios {
+  with_server(() => {
+    expect ask("B-7".pad_end(512)) == ask("B-7")
+
+    too_long = "% Error: the query is longer than 512 bytes.\r\n"
+    expect ask("B-7".pad_end(513)) == too_long
+    expect exchange("x".repeat(5000)) == too_long
+  })
+}
+
+const too_slow = "% Error: the query took too long to arrive.\r\n"
+
+test "a silent client is cut off after ten seconds" with scenarios {
+  with_server(() => {
+    expect not write_bytes("silent", "", 9s).is_closed()
+    response = write_bytes("silent", "", 2s)
+    expect response.bytes() == too_slow and response.is_closed()
+  })
+}
+
+test "a trickling client is cut off after ten seconds, while others get answers" with scenarios {
+  with_server(() => {
+    expected = ask("smith")
+    for _ in 0..3 {
+      expect not write_bytes("slow", "x", 3s).is_closed()
+      expect ask("smith") == expected
+    }
+
+    response = write_bytes("slow", "x", 2s)
+    expect response.bytes() == too_slow and response.is_closed()
+  })
+}
+
+test "a line may arrive in pieces, and one that's abandoned does no harm" with scenarios {
+  with_server(() => {
+    for client in ["patient", "gone"] { expect write_bytes(client, "B-", 2s).bytes().is_empty() }
+    close("gone")
+    expect write_bytes("patient", "7\r", 2s).bytes().is_empty()
+    expect exchange("\n", "patient") == ask("B-7")
+  })
+}
+
+test "clients that ask at once each get their own answer" with scenarios {
+  with_server(() => {
+    queries: List<Text> = ["A-12", "smith", "Priya", "x".repeat(600)]
+    alone = queries.map(query => ask(query))
+    together = simulate(only: [], () => {
+      tasks.map_index(queries.size, at => exchange("{queries[at]}\r\n", "client-{at}"))
+    })
+
+    expect together == alone
   })
 }
 

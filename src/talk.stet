@@ -4,11 +4,15 @@ import server/listener
 import ./directory { Directory }
 import ./reply
 
-const max_line_size = 512
+const max_line_size = 512  // in bytes, which is ample for the longest name that a file may have
 
 pub const options: listener.Options = listener.Options {
+  idle_timeout: 10s,          // to begin the line
+  request_read_timeout: 10s,  // to finish it, however steadily its bytes arrive
+  write_timeout: 10s,
   shutdown_timeout: 4s,
   files_per_connection: 0,
+  memory_per_connection: 64 << 10,  // for the answer about a crowded plot
 }
 
 pub fn handle_connection(edit connection: listener.Connection, cemetery: Directory) {
@@ -19,8 +23,12 @@ pub fn handle_connection(edit connection: listener.Connection, cemetery: Directo
 
 // The listener calls this whenever a connection ends, unless handle_connection returned normally.
 pub fn send_goodbye(socket: net.Conn, reason: listener.EndReason) {
-  match reason {
-    :full => _ = Net.write(socket, reply.refusal("the server is busy. Try again later"))
-    :draining | :idle | :too_long | :stopped(_) | :closed | :aborted => {}
+  explanation = match reason {
+    :full => "the server is busy. Try again later"
+    :idle => "the query took too long to arrive"
+    :too_long => "the query is longer than {max_line_size} bytes"
+    :draining | :stopped(_) | :closed | :aborted => return
   }
+
+  _ = Net.write(socket, reply.refusal(explanation))
 }
