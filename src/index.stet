@@ -20,11 +20,11 @@ pub fn Index.with_key(self, key: Str) -> [Size] {
 }
 
 // Returns the items that have all of these keys, in ascending order. It starts from the rarest key,
-// so a common one costs little.
+// so a common one costs little, and a repeated one costs nothing.
 pub fn Index.with_all(self, keys: [Text]) -> List<Size> {
   rarest = keys.min_by(key => @with_key(key).size) else return []
   var found = copy @with_key(rarest)
-  for key in keys {
+  for key in Set.of(keys) {
     if key == rarest { continue }
     items = @with_key(key)
     found.retain(item => is_among(item, items))
