@@ -10,8 +10,20 @@ pub type PublicRecords {
   pub readonly plots: List<Plot>,
   pub readonly people: List<Person>,
 }
+  claim every person in @people { not may_be_alive(person) }
+
+// Nothing in this person's entry says that they're dead, or it says that they aren't.
+pub spec fn may_be_alive(person: Person) -> Bool {
+  match person.dead {
+    some(is_dead) => not is_dead
+    none => person.died is none and person.interment is none
+  }
+}
 
 pub fn publish(all: Records, today: time.Date) -> PublicRecords {
+  // Those who are recorded as dead are all kept, as they were written, and nobody else is.
+  claim result.people == all.people.filter(person => standing(person, today) is :dead)
+
   people = all.people.filter(person => standing(person, today) is :dead)
   PublicRecords { cemetery: all.cemetery, plots: all.plots, people }
 }
@@ -20,6 +32,18 @@ pub fn publish(all: Records, today: time.Date) -> PublicRecords {
 pub type Standing = living | dead | doubtful
 
 pub fn standing(person: Person, today: time.Date) -> Standing {
+  claim if may_be_alive(person) { result is not :dead }
+
+  // A date of death in a year that's still to come doesn't expose anyone.
+  claim if person.died is some(date) and date.year_number() > today.year { result is not :dead }
+
+  // Nobody is hidden if their death is recorded, in years between their birth's and this one.
+  claim if not may_be_alive(person)
+      and is_in_lifetime(person.died, person, today)
+      and is_in_lifetime(person.interment?.date, person, today) {
+    result is :dead
+  }
+
   has_sign_of_death = person.dead == true or person.died is not none or person.interment is not none
   if not has_sign_of_death { return :living }
 
@@ -34,4 +58,9 @@ fn is_impossible(event: PartialDate?, born: PartialDate?, today: time.Date) -> B
   date = event else return false
   PartialDate.day(today).is_surely_before(date)
     or (born is some(birth) and date.is_surely_before(birth))
+}
+
+spec fn is_in_lifetime(event: PartialDate?, person: Person, today: time.Date) -> Bool {
+  date = event else return true
+  date.year_number() < today.year and (person.born?.year_number() else 0) < date.year_number()
 }

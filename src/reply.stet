@@ -1,9 +1,11 @@
 // Turns a query into the text that's sent back. A line that begins with % is a remark, as is usual
 // in WHOIS.
+import time
 import unicode
 import ./dates { PartialDate }
 import ./directory { Directory, Listing }
-import ./records { Person, Plot }
+import ./privacy
+import ./records { Person, Plot, Records }
 import ./spelling
 
 const value_column = 13
@@ -21,6 +23,22 @@ const privacy_notice = "% Deed holders are shown only if they are recorded as de
 pub fn answer(cemetery: Directory, line: [u8]) -> Text {
   query = line.utf8() else return refusal("the query isn't UTF-8. Try it without accents")
   "% {cemetery.cemetery}\n\n{body(cemetery, query.trim())}".replace("\n", "\r\n")
+}
+
+// Removing a living person from the file changes no byte of the answer to any query.
+pub proof fn the_living_leave_no_trace(
+  with_them: Records,
+  without: Records,
+  at: Size,
+  today: time.Date,
+  line: [u8],
+) {
+  require at < with_them.people.size, privacy.may_be_alive(with_them.people[at])
+  require without.people == with_them.people[..at] + with_them.people[at + 1..]
+  require without.cemetery == with_them.cemetery, without.plots == with_them.plots
+
+  claim answer(Directory.new(privacy.publish(with_them, today)), line)
+    == answer(Directory.new(privacy.publish(without, today)), line)
 }
 
 pub fn refusal(reason: Str) -> Text { "% Error: {reason}.\r\n" }
