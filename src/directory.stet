@@ -88,5 +88,8 @@ pub fn Directory.search(self, terms: [Text]) -> Listing {
 }
 
 fn list(people: [Person], found: [Size], limit: Size) -> Listing {
+  claim result.total == found.size and result.shown.size == min(found.size, limit)
+  claim every place, person in result.shown { person == people[found[place]] }
+
   Listing { shown: found.first_items(limit).map(at => people[at]), total: found.size }
 }

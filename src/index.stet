@@ -1,40 +1,81 @@
 // Finds items by their keys. Items are numbered from 0, in the order in which they were added.
 
 pub type Index { pub readonly size: Size = 0, items_by_key: Map<Text, List<Size>> = Map() }
+  claim every _, items in @items_by_key {
+    is_ascending(items) and every item in items { item < @size }
+  }
+
+pub spec fn is_ascending(items: [Size]) -> Bool {
+  every i in 0..items.size {
+    every j in i + 1..items.size { items[i] < items[j] }
+  }
+}
 
 pub fn Index.new() -> Index { Index {} }
 
 // Adds the next item.
 pub fn Index.add(edit self, keys: [Text]) {
-  for key in keys {
-    edit items = @items_by_key.get_or_insert(key, [])
-    if items.last() != @size { items.push(@size) }
+  claim @size == old @size + 1
+  claim every key: Text {
+    @with_key(key) == (old self).with_key(key) + if keys.has(key) { [old @size] } else { [] }
   }
 
+  item = @size
   @size += 1
+  for at, key in keys {
+    invariant every other: Text {
+      @with_key(other)
+        == (old self).with_key(other) + if keys[..at].has(other) { [old @size] } else { [] }
+    }
+
+    edit items = @items_by_key.get_or_insert(key, [])
+    if items.last() != item { items.push(item) }
+  }
 }
 
-// Returns the items that have this key, in ascending order.
+// Returns the items that have this key.
 pub fn Index.with_key(self, key: Str) -> [Size] {
+  claim is_ascending(result)
+
   if @items_by_key.get(key) is some(items) { items } else { [] }
 }
 
 // Returns the items that have all of these keys, in ascending order. It starts from the rarest key,
 // so a common one costs little, and a repeated one costs nothing.
 pub fn Index.with_all(self, keys: [Text]) -> List<Size> {
+  claim is_ascending(result)
+  claim every item: Size {
+    result.has(item) == (keys.size > 0 and every key in keys { @with_key(key).has(item) })
+  }
+
   rarest = keys.min_by(key => @with_key(key).size) else return []
   var found = copy @with_key(rarest)
-  for key in Set.of(keys) {
-    if key == rarest { continue }
-    items = @with_key(key)
-    found.retain(item => is_among(item, items))
+  for at, key in keys {
+    invariant is_ascending(found)
+    invariant every item: Size {
+      found.has(item)
+        == (@with_key(rarest).has(item) and every done in keys[..at] { @with_key(done).has(item) })
+    }
+
+    if key == rarest or keys[..at].has(key) { continue }
+    found = intersection(found, @with_key(key))
   }
 
   found
 }
 
-// `items` is in ascending order.
+fn intersection(few: [Size], many: [Size]) -> List<Size> {
+  proved require is_ascending(few), is_ascending(many)
+  claim is_ascending(result)
+  claim every item: Size { result.has(item) == (few.has(item) and many.has(item)) }
+
+  few.filter(item => is_among(item, many))
+}
+
 pub fn is_among(item: Size, items: [Size]) -> Bool {
+  proved require is_ascending(items)
+  claim result == items.has(item)
+
   items.get(items.partition_point(other => other < item)) == item
 }
 
