@@ -19,17 +19,32 @@ pub type Directory {
   by_term: Index,
   by_whole_name: Index,
 }
+  claim @by_term.size == @people.size
+  claim every at, person in @people {
+    every term: Text {
+      @by_term.with_key(term).has(at) == search_terms(person).has(term)
+    }
+  }
 
 // The first few of the people that were found, and how many were found in all.
 pub data Listing { shown: List<Person>, total: Size }
 
 pub fn Directory.new(public: PublicRecords) -> Directory {
+  claim is_permutation(result.people, public.people)
+
   people = public.people.sorted_by(person => listing_order(person))
   var by_grave = Index.new()
   var by_deed = Index.new()
   var by_term = Index.new()
   var by_whole_name = Index.new()
-  for person in people {
+  for next, person in people {
+    invariant by_term.size == next
+    invariant every at in 0..next {
+      every term: Text {
+        by_term.with_key(term).has(at) == search_terms(people[at]).has(term)
+      }
+    }
+
     by_grave.add(grave_keys(person))
     by_deed.add(deed_keys(person))
     by_term.add(search_terms(person))
@@ -77,14 +92,67 @@ pub fn Directory.holders_of(self, plot: Plot) -> Listing {
 
 // Finds the people who have every one of these terms, which are from `spelling.words`.
 pub fn Directory.search(self, terms: [Text]) -> Listing {
+  claim result.total == @people.count(person => is_match(person, terms))
+  claim result.shown.size == min(result.total, 50)
+  claim every person in result.shown { @people.has(person) and is_match(person, terms) }
+  claim if result.shown.size == result.total {
+    every person in @people {
+      if is_match(person, terms) { result.shown.has(person) }
+    }
+  }
+
   found = @by_term.with_all(terms)
+  prove every at, person in @people { found.has(at) == is_match(person, terms) }
+  prove every at in found { at < @people.size }
+  proof positions_are_counted(@people, terms, found)
 
   // Exact names come first. Someone who is plain John Smith has no fuller name to ask for, so he
   // mustn't be crowded out by those who do.
   exact = @by_whole_name.with_key(whole_name_key(terms))
-  ranked = found.filter(at => index.is_among(at, exact))
-    + found.filter(at => not index.is_among(at, exact))
+  ranked = move_to_front(found, exact)
+  prove every at in ranked { at < @people.size and is_match(@people[at], terms) }
+  prove every at, person in @people {
+    if is_match(person, terms) { ranked.has(at) }
+  }
+
   list(@people, ranked, max_candidates)
+}
+
+fn move_to_front(found: [Size], favored: [Size]) -> List<Size> {
+  proved require index.is_ascending(favored)
+  claim result.size == found.size
+  claim every at: Size { result.has(at) == found.has(at) }
+
+  var front = List<Size>(), back = List<Size>()
+  for done, at in found {
+    invariant front.size + back.size == done
+    invariant every other: Size {
+      (front.has(other) or back.has(other)) == found[..done].has(other)
+    }
+
+    if index.is_among(at, favored) { front.push(at) } else { back.push(at) }
+  }
+
+  front + back
+}
+
+// A list of just the matching people's positions is as long as the count of those people.
+proof fn positions_are_counted(people: [Person], terms: [Text], found: [Size]) {
+  require index.is_ascending(found), every at in found { at < people.size }
+  require every at, person in people { found.has(at) == is_match(person, terms) }
+  claim found.size == people.count(person => is_match(person, terms))
+
+  if people.size > 0 {
+    last = people.size - 1
+    rest = if found.last() == last { found[..found.size - 1] } else { found }
+    prove every at in rest { at < last }
+    prove every at in 0..last { rest.has(at) == found.has(at) }
+    positions_are_counted(people[..last], terms, rest)
+  }
+}
+
+spec fn is_match(person: Person, terms: [Text]) -> Bool {
+  terms.size > 0 and every term in terms { search_terms(person).has(term) }
 }
 
 fn list(people: [Person], found: [Size], limit: Size) -> Listing {

@@ -35,7 +35,7 @@ pub fn Index.add(edit self, keys: [Text]) {
 
 // Returns the items that have this key.
 pub fn Index.with_key(self, key: Str) -> [Size] {
-  claim is_ascending(result)
+  claim is_ascending(result) and every item in result { item < @size }
 
   if @items_by_key.get(key) is some(items) { items } else { [] }
 }
