@@ -250,6 +250,16 @@ test "a trickling client is cut off after ten seconds, while others get answers"
   })
 }
 
+test "a client that doesn't read the largest answer holds up nobody" with scenarios {
+  name = "x".repeat(200)
+  person = "\{\"name\": \"{name}\", \"interment\": \{\"plot\": \"A-1\"}, \"deeds\": [\"A-1\"]}"
+  with_records(one_plot_with(List.filled(200, person)), () => {
+    _ = write_bytes("deaf", "A-1\r\n", 0s)
+    expect ask("A-1").count(name) == 400
+    expect ask(name).contains("% 200 people match.")
+  })
+}
+
 test "a line may arrive in pieces, and one that's abandoned does no harm" with scenarios {
   with_server(() => {
     for client in ["patient", "gone"] { expect write_bytes(client, "B-", 2s).bytes().is_empty() }

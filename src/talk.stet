@@ -12,10 +12,15 @@ pub const options: listener.Options = listener.Options {
   write_timeout: 10s,
   shutdown_timeout: 4s,
   files_per_connection: 0,
-  memory_per_connection: 64 << 10,  // for the answer about a crowded plot
+  memory_per_connection: 128 << 10,  // for the answer about a crowded plot with long names
 }
 
 pub fn handle_connection(edit connection: listener.Connection, cemetery: Directory) {
+  claim listener.Connection.send.calls.size <= 1
+  claim before listener.Connection.send(_, bytes) {
+    any reply.answer(_, _) returned text { bytes == text.bytes }
+  }
+
   connection.mark_idle()  // A shutdown doesn't wait for a client that hasn't asked anything.
   line = connection.read_line(max_line_size)
   connection.send(reply.answer(cemetery, line))
