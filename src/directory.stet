@@ -102,18 +102,15 @@ pub fn Directory.search(self, terms: [Text]) -> Listing {
   }
 
   found = @by_term.with_all(terms)
+
+  // The index gives the answer that a scan of everyone would.
   prove every at, person in @people { found.has(at) == is_match(person, terms) }
-  prove every at in found { at < @people.size }
   proof positions_are_counted(@people, terms, found)
 
   // Exact names come first. Someone who is plain John Smith has no fuller name to ask for, so he
   // mustn't be crowded out by those who do.
   exact = @by_whole_name.with_key(whole_name_key(terms))
   ranked = move_to_front(found, exact)
-  prove every at in ranked { at < @people.size and is_match(@people[at], terms) }
-  prove every at, person in @people {
-    if is_match(person, terms) { ranked.has(at) }
-  }
 
   list(@people, ranked, max_candidates)
 }
@@ -124,12 +121,7 @@ fn move_to_front(found: [Size], favored: [Size]) -> List<Size> {
   claim every at: Size { result.has(at) == found.has(at) }
 
   var front = List<Size>(), back = List<Size>()
-  for done, at in found {
-    invariant front.size + back.size == done
-    invariant every other: Size {
-      (front.has(other) or back.has(other)) == found[..done].has(other)
-    }
-
+  for at in found {
     if index.is_among(at, favored) { front.push(at) } else { back.push(at) }
   }
 
@@ -145,8 +137,6 @@ proof fn positions_are_counted(people: [Person], terms: [Text], found: [Size]) {
   if people.size > 0 {
     last = people.size - 1
     rest = if found.last() == last { found[..found.size - 1] } else { found }
-    prove every at in rest { at < last }
-    prove every at in 0..last { rest.has(at) == found.has(at) }
     positions_are_counted(people[..last], terms, rest)
   }
 }

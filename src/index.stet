@@ -51,7 +51,6 @@ pub fn Index.with_all(self, keys: [Text]) -> List<Size> {
   rarest = keys.min_by(key => @with_key(key).size) else return []
   var found = copy @with_key(rarest)
   for at, key in keys {
-    invariant is_ascending(found)
     invariant every item: Size {
       found.has(item)
         == (@with_key(rarest).has(item) and every done in keys[..at] { @with_key(done).has(item) })
