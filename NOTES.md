@@ -18,3 +18,17 @@
 5. A slow or overlong request is cut off, and doesn't keep me waiting for my answer.
 6. I send one line, get one answer in plain text, and the connection closes.
 7. A damaged file is refused whole, so no answer comes from part of one.
+
+## Other rules
+- A query that is a plot's number gets the plot, even if it could be a name and a year. `help` gets
+  the instructions, even if it's someone's name.
+- In a plot's number, the breaks between numbers count, and so do leading zeros: 1-12, 11-2 and
+  1-012 are three plots.
+- Part of a word doesn't match, apart from its initial. A hyphen separates words.
+- Apart from exact names, people are listed by year of death, or else of burial, and then in the
+  file's order. Those with neither year come last.
+- "The future" is judged once, by the date in UTC when the server starts. So someone whose funeral
+  is entered in advance is hidden until a start on or after that day.
+- A year before 1000 is a mistake in the file, and so is a field that README.md doesn't list.
+- A line has to end in CR LF or LF to be answered, and anything after it is ignored.
+- Queries aren't logged.
