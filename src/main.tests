@@ -1,7 +1,7 @@
 // These tests run the real main on a simulated network and clock.
 import json
 import tasks
-import server/scenarios { checkpoint, close, run_command, send_sigterm, start, write_bytes }
+import server/scenarios { checkpoint, close, run_command, send_sigterm, start, wait, write_bytes }
 
 const sample: [u8] = embed "../sample/elm-hill.json"
 
@@ -254,9 +254,14 @@ test "a client that doesn't read the largest answer holds up nobody" with scenar
   name = "x".repeat(200)
   person = "\{\"name\": \"{name}\", \"interment\": \{\"plot\": \"A-1\"}, \"deeds\": [\"A-1\"]}"
   with_records(one_plot_with(List.filled(200, person)), () => {
-    _ = write_bytes("deaf", "A-1\r\n", 0s)
+    expect not write_bytes("deaf", "A-1\r\n", 0s).is_closed()
     expect ask("A-1").count(name) == 400
     expect ask(name).contains("% 200 people match.")
+
+    // It's dropped before it has had the whole answer.
+    wait(25s)
+    rest = write_bytes("deaf", "", 1s)
+    expect rest.is_closed() and not rest.bytes().contains("recorded as dead")
   })
 }
 
