@@ -13,6 +13,10 @@ pub const options: listener.Options = listener.Options {
   shutdown_timeout: 4s,
   files_per_connection: 0,
   memory_per_connection: 128 << 10,  // for the answer about a crowded plot with long names
+
+  // The listener's line for new clients moves by one a millisecond while those ahead send nothing
+  // useful, so a burst of slow ones would hold up everyone. Queries take turns on the core anyway.
+  queues_new_callers: false,
 }
 
 pub fn handle_connection(edit connection: listener.Connection, cemetery: Directory) {

@@ -10,9 +10,9 @@ const people_count = 300_000
 
 // Everyone is a John Smith, which is the worst case for a search. Each has a plot of their own,
 // and a deed to A-0.
-fn large_cemetery() -> Text {
+fn cemetery_of(count: Size) -> Text {
   var plots = List<Text>(), people = List<Text>()
-  for at in 0..people_count {
+  for at in 0..count {
     plots.push("\{\"number\": \"A-{at}\"}")
     interment = "\{\"plot\": \"A-{at}\", \"date\": \"{1900 + at % 100}\"}"
     people.push("\{\"name\": \"John Smith\", \"interment\": {interment}, \"deeds\": [\"A-0\"]}")
@@ -37,6 +37,17 @@ fn ask(port: net.Port, query: Str, expected: Str) -> Duration {
   Clock.monotonic() - started
 }
 
+fn expect_prompt_answer(port: net.Port) {
+  elapsed = ask(port, "A-7", "Buried:      1907")
+  if elapsed > 500ms { panic("slow clients held up an answer for {elapsed}") }
+}
+
+fn connect_many(port: net.Port, count: Size) -> List<net.Conn> {
+  var clients = List<net.Conn>()
+  for _ in 0..count { clients.push(net.connect("127.0.0.1", port)) }
+  clients
+}
+
 fn check_largest_queries(port: net.Port) {
   _ = ask(port, "A-0", "it shows 200 of {people_count} deed holders")
   _ = ask(port, "A-{people_count - 1}", "Buried:      1999")
@@ -51,34 +62,61 @@ fn check_largest_queries(port: net.Port) {
 }
 
 fn check_slow_clients(port: net.Port) {
-  var slow_clients = List<net.Conn>()
-  for _ in 0..200 { slow_clients.push(net.connect("127.0.0.1", port)) }
-
+  slow_clients = connect_many(port, 200)
   for _ in 0..5 {
     for client in slow_clients { client.add("x") }
-    elapsed = ask(port, "A-7", "Buried:      1907")
-    if elapsed > 2s { panic("slow clients held up an answer for {elapsed}") }
+    expect_prompt_answer(port)
     _ = tasks.sleep(1s)
   }
 
   for client in slow_clients { expect_reply(client, "took too long") }
 }
 
-fn main() {
+// A burst of slow clients once cost the next visitor a millisecond for each of them. It depended
+// on how the burst met the server, so this tries several new servers.
+fn check_bursts(port: net.Port) {
+  for first_bytes in ["x", "", "x", "", "x", ""] {
+    with_server(cemetery_of(10), port, () => {
+      slow_clients = connect_many(port, 3000)
+      for client in slow_clients { client.add(first_bytes) }
+      expect_prompt_answer(port)
+    })
+  }
+}
+
+// With so few descriptors, the slow clients take every slot that the server has.
+fn check_full_server(port: net.Port) {
+  with_server(cemetery_of(10), port, max_files: 256, () => {
+    slow_clients = connect_many(port, 300)
+    for client in slow_clients { _ = Net.write(client, "x") }  // Some have been turned away.
+    expect_prompt_answer(port)
+  })
+}
+
+fn with_server<E>(records: Str, port: net.Port, max_files: Int = 8192, check: fn() fails E) {
   program = Env.get("PROGRAM") else panic("PROGRAM isn't set")
-  port = settings.port("PORT") else panic("PORT isn't set")
-  io.save("records.json", large_cemetery())
-  command = exec.any_program(program, ["--listen", "127.0.0.1:{port}", "--records", "records.json"])
+  io.save("records.json", records)
+  script = "ulimit -n {max_files}; exec \"$0\" --listen 127.0.0.1:{port} --records records.json"
+  command = exec.any_program("/bin/sh", ["-c", script, copy Str(program)])
   :started(server) = exec.start(command, exec.Start { output: :pipe, error: :inherit })
     else panic("the server didn't start")
   if Exec.stream(server, :output)?.next() is none { panic("the server didn't start") }
 
-  var clients = List<net.Conn>()
-  for _ in 0..100 { clients.push(net.connect("127.0.0.1", port)) }
-  for at, client in clients { client.add("A-{at}\r\n") }
-  for at, client in clients { expect_reply(client, "Plot:        A-{at}\r\n") }
-
-  check_largest_queries(port)
-  check_slow_clients(port)
+  check()
   if exec.stop(server, :term, 10s) is not :exited(0) { panic("the server didn't stop cleanly") }
+}
+
+fn main() {
+  port = settings.port("PORT") else panic("PORT isn't set")
+  with_server(cemetery_of(people_count), port, () => {
+    clients = connect_many(port, 100)
+    for at, client in clients { client.add("A-{at}\r\n") }
+    for at, client in clients { expect_reply(client, "Plot:        A-{at}\r\n") }
+
+    check_largest_queries(port)
+    check_slow_clients(port)
+  })
+
+  check_bursts(port)
+  check_full_server(port)
 }
