@@ -14,12 +14,31 @@ import ./privacy
 import ./records
 import ./talk
 
+// Visitors are answered from what `load` returned, and from nothing else.
+claim before talk.handle_connection(_, cemetery) {
+  any load(_) returned loaded { identical(cemetery, loaded) }
+}
+
 data Options is cli.Cli {
   listen: net.Address,  // where clients connect (WHOIS uses port 43)
   records: cli.File,    // the cemetery's records, in JSON
 }
 
 fn load(file: cli.File) -> Directory {
+  // All of the file is parsed, and "the future" is judged by the clock's own date.
+  claim before records.parse(bytes) {
+    any io.read(_, _) returned contents { bytes == contents }
+  }
+
+  claim before privacy.publish(judged, day) {
+    (any records.parse(_) returned parsed { judged == parsed })
+      and (any Clock.now returned now { day == time.date(now) })
+  }
+
+  claim if succeeds {
+    any privacy.publish(_, _) returned public { identical(result, Directory.new(public)) }
+  }
+
   all = records.parse(io.read(file.path())) catch e {
     fail config.exit_error(2, "can't use {file}: {e}")
   }

@@ -1,7 +1,9 @@
 // These tests run the real main on a simulated network and clock.
 import json
 import tasks
-import server/scenarios { checkpoint, close, run_command, send_sigterm, start, wait, write_bytes }
+import server/scenarios {
+  checkpoint, close, move_clock, run_command, send_sigterm, start, wait, write_bytes,
+}
 
 const sample: [u8] = embed "../sample/elm-hill.json"
 
@@ -93,6 +95,26 @@ test "a doubtful death is hidden, and logged without the name" with scenarios {
     start([])
     expect not ask("A-1").contains("Lee")
     expect since.was_logged("people[0] is treated as living") and not since.was_logged("Lee")
+  })
+}
+
+// A scene's clock begins just after 09:00 UTC on 2027-03-01.
+test "a death or a burial counts from the first start on its day, in UTC" with scenarios {
+  event = each(`"died": "DAY"`, `"interment": {"plot": "A-1", "date": "DAY"}`)
+  today = `{"name": "Ann Lee", "deeds": ["A-1"], ` + event.replace("DAY", "2027-03-01") + "}"
+  tomorrow = `{"name": "Cy Lee", "deeds": ["A-1"], ` + event.replace("DAY", "2027-03-02") + "}"
+  with_records(one_plot_with([today, tomorrow]), () => {
+    move_clock(14h + 58m)
+    start([])
+    before_midnight = ask("A-1")
+    expect before_midnight.contains("Deed holder: Ann Lee") and not before_midnight.contains("Cy")
+    expect ask("lee").contains("Name:        Ann Lee")
+
+    wait(3m)
+    expect ask("A-1") == before_midnight
+
+    start([])
+    expect ask("A-1").contains("Deed holder: Cy Lee") and ask("lee").contains("% 2 people match.")
   })
 }
 
