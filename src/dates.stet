@@ -30,11 +30,35 @@ pub PartialDate is FromText {
   }
 }
 
-pub fn PartialDate.year_number(self) -> Int { @earliest().0 }
+pub fn PartialDate.year_number(self) -> Int {
+  claim result == @parts().0
+
+  @earliest().0
+}
 
 // Returns true if this date is the earlier one, whatever the unknown parts of both may be.
 pub fn PartialDate.is_surely_before(self, other: PartialDate) -> Bool {
+  claim result == precedes(self, other)
+
   @latest() < other.earliest()
+}
+
+// The first part in which the dates differ is known in both, and it's smaller in `a`.
+pub spec fn precedes(a: PartialDate, b: PartialDate) -> Bool {
+  (a_year, a_month, a_day) = a.parts()
+  (b_year, b_month, b_day) = b.parts()
+  if a_year != b_year { return a_year < b_year }
+  if a_month != b_month { return a_month is some(x) and b_month is some(y) and x < y }
+  a_day is some(x) and b_day is some(y) and x < y
+}
+
+// The year, and the month and the day if they're known.
+pub spec fn PartialDate.parts(self) -> (Int, Int?, Int?) {
+  match self {
+    :year(year) => (year, none, none)
+    :month(known) => (known.year, known.month, none)
+    :day(known) => (known.year, known.month, known.day)
+  }
 }
 
 // These two return a year, a month and a day, which are only for comparing.

@@ -20,9 +20,23 @@ pub spec fn may_be_alive(person: Person) -> Bool {
   }
 }
 
+// README.md's rule for who is recorded as dead. Everyone else is treated as living.
+pub spec fn is_recorded_dead(person: Person, today: time.Date) -> Bool {
+  not may_be_alive(person)
+    and is_believable(person.died, person, today)
+    and is_believable(person.interment?.date, person, today)
+}
+
+spec fn is_believable(event: PartialDate?, person: Person, today: time.Date) -> Bool {
+  date = event else return true
+  if person.born is some(birth) and dates.precedes(date, birth) { return false }
+  not dates.precedes(:day(today), date)
+}
+
 pub fn publish(all: Records, today: time.Date) -> PublicRecords {
   // Those who are recorded as dead are all kept, as they were written, and nobody else is.
-  claim result.people == all.people.filter(person => standing(person, today) is :dead)
+  claim result.people == all.people.filter(person => is_recorded_dead(person, today))
+  claim result.cemetery == all.cemetery and result.plots == all.plots
 
   people = all.people.filter(person => standing(person, today) is :dead)
   PublicRecords { cemetery: all.cemetery, plots: all.plots, people }
@@ -32,10 +46,15 @@ pub fn publish(all: Records, today: time.Date) -> PublicRecords {
 pub type Standing = living | dead | doubtful
 
 pub fn standing(person: Person, today: time.Date) -> Standing {
+  claim (result is :dead) == is_recorded_dead(person, today)
   claim if may_be_alive(person) { result is not :dead }
 
   // A date of death in a year that's still to come doesn't expose anyone.
   claim if person.died is some(date) and date.year_number() > today.year { result is not :dead }
+
+  // Nor does a death or a funeral that's entered even a day in advance.
+  claim if person.died is some(:day(day)) and today < day { result is not :dead }
+  claim if person.interment?.date is some(:day(day)) and today < day { result is not :dead }
 
   // Nobody is hidden if their death is recorded, in years between their birth's and this one.
   claim if not may_be_alive(person)

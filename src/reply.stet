@@ -25,7 +25,8 @@ pub fn answer(cemetery: Directory, line: [u8]) -> Text {
   "% {cemetery.cemetery}\n\n{body(cemetery, query.trim())}".replace("\n", "\r\n")
 }
 
-// Removing a living person from the file changes no byte of the answer to any query.
+// Removing someone who is treated as living from the file changes no byte of the answer to any
+// query. That includes someone whose record of death is in doubt.
 pub proof fn the_living_leave_no_trace(
   with_them: Records,
   without: Records,
@@ -33,12 +34,16 @@ pub proof fn the_living_leave_no_trace(
   today: time.Date,
   line: [u8],
 ) {
-  require at < with_them.people.size, privacy.may_be_alive(with_them.people[at])
+  require at < with_them.people.size, not privacy.is_recorded_dead(with_them.people[at], today)
   require without.people == with_them.people[..at] + with_them.people[at + 1..]
   require without.cemetery == with_them.cemetery, without.plots == with_them.plots
 
   claim answer(Directory.new(privacy.publish(with_them, today)), line)
     == answer(Directory.new(privacy.publish(without, today)), line)
+
+  // The same people are published, and an answer is made from nothing else.
+  prove with_them.people.filter(person => privacy.is_recorded_dead(person, today))
+    == without.people.filter(person => privacy.is_recorded_dead(person, today))
 }
 
 pub fn refusal(reason: Str) -> Text { "% Error: {reason}.\r\n" }

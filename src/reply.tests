@@ -3,44 +3,70 @@
 import json
 
 type Word = ann | amy | lee | li
-type Year = Int where 1900 <= it <= 1902
 type PlotNumber = Int where 1 <= it <= 3
+
+// The days that a date could be are from `first` to `last`. The tests' own day is `today`.
+table When   | written: Str | first: Int | last: Int {
+  year_1900  | "1900"       | 1900_01_01 | 1900_12_31
+  year_1901  | "1901"       | 1901_01_01 | 1901_12_31
+  june_1901  | "1901-06"    | 1901_06_01 | 1901_06_30
+  day_1901   | "1901-07-14" | 1901_07_14 | 1901_07_14
+  year_1902  | "1902"       | 1902_01_01 | 1902_12_31
+  this_year  | "2027"       | 2027_01_01 | 2027_12_31
+  today      | "2027-01-06" | 2027_01_06 | 2027_01_06
+  tomorrow   | "2027-01-07" | 2027_01_07 | 2027_01_07
+  next_month | "2027-02"    | 2027_02_01 | 2027_02_28
+  filler     | "9999-12-31" | 9999_12_31 | 9999_12_31
+}
+
+fn When.year(self) -> Int { @first / 10_000 }
+
+fn When.date(self) -> PartialDate { PartialDate.read(@written) else panic("that's a date") }
+
+type Grave { plot: PlotNumber, date: When? }
 
 type Entry {
   first_name: Word,
   surname: Word,
-  born: Year?,
-  died: Year?,
+  born: When?,
+  died: When?,
   dead: Bool?,
-  grave: PlotNumber?,
+  grave: Grave?,
   deed: PlotNumber,
 }
 
-type Term = word(Word) | initial(Word) | year(Year)
+type Term = word(Word) | initial(Word) | year(When)
 
 fn Entry.name(self) -> Text { "{@first_name.name} {@surname.name}" }
 
 fn Entry.is_dead(self) -> Bool {
   if @dead == false { return false }
-  if @died is some(died) { return died >= (@born else died) }
-  @dead == true or @grave is not none
+  for event in [@died, @grave?.date] {
+    date = event else continue
+    if date.first > When.today.first or date.last < (@born?.first else 0) { return false }
+  }
+
+  @dead == true or @died is not none or @grave is not none
 }
 
 fn Entry.matches(self, term: Term) -> Bool {
   match term {
     :word(word) => @first_name == word or @surname == word
     :initial(word) => @first_name.name[0] == word.name[0] or @surname.name[0] == word.name[0]
-    :year(year) => @born == year or @died == year
+    :year(wanted) => [@born, @died, @grave?.date].any(date => date?.year() == wanted.year())
   }
 }
 
 fn Entry.as_person(self) -> Person {
   Person {
     name: @name(),
-    born: @born.map(year => PartialDate.year(year)),
-    died: @died.map(year => PartialDate.year(year)),
+    born: @born?.date(),
+    died: @died?.date(),
     dead: @dead,
-    interment: @grave.map(number => records.Interment { plot: "a{number}", date: none }),
+    interment: @grave.map(grave => records.Interment {
+      plot: "a{grave.plot}",
+      date: grave.date?.date(),
+    }),
     deeds: ["A-{@deed}"],
   }
 }
@@ -49,7 +75,7 @@ fn Term.typed(self) -> Text {
   match self {
     :word(word) => word.name.upper_ascii()
     :initial(word) => "{word.name[..1]}."
-    :year(year) => "{year}"
+    :year(date) => "{date.year()}"
   }
 }
 
@@ -63,9 +89,7 @@ fn directory_of(entries: [Entry]) -> Directory {
   Directory.new(privacy.publish(records.parse(file), time.Date { year: 2027, month: 1, day: 6 }))
 }
 
-fn year_text(year: Year?) -> Text {
-  if year is some(known) { "{known}" } else { "unknown" }
-}
+fn written(date: When?) -> Str { date?.written else "unknown" }
 
 // Runs of spaces become one, so that the model needn't line anything up.
 fn unpadded_answer(entries: [Entry], query: Str) -> Text {
@@ -73,12 +97,12 @@ fn unpadded_answer(entries: [Entry], query: Str) -> Text {
 }
 
 fn Entry.block(self, title: Str) -> Text {
-  "{title}: {@name()}\nBorn: {year_text(@born)}\nDied: {year_text(@died)}\n"
+  "{title}: {@name()}\nBorn: {written(@born)}\nDied: {written(@died)}\n"
 }
 
 fn Entry.row(self) -> Text {
-  burial = if @grave is some(number) { "unknown a{number}" } else { "- -" }
-  "{@name()} {year_text(@born)} {year_text(@died)} {burial} A-{@deed}"
+  burial = if @grave is some(grave) { "{written(grave.date)} a{grave.plot}" } else { "- -" }
+  "{@name()} {written(@born)} {written(@died)} {burial} A-{@deed}"
 }
 
 test "a search answers as the model does" (entries: List<Entry>, first: Term, second: Term?) {
@@ -89,7 +113,7 @@ test "a search answers as the model does" (entries: List<Entry>, first: Term, se
     [] => expect text.contains("% No match.")
     [entry] => {
       expect text.contains(entry.block("Name")) and text.ends_with("Deed to: A-{entry.deed}")
-      expect text.contains("Plot: A-{entry.grave else 0}\n") == (entry.grave is not none)
+      expect text.contains("Plot: A-{entry.grave?.plot else 0}\n") == (entry.grave is not none)
     }
     else => {
       expect text.contains("% {expected.size} people match.")
@@ -105,14 +129,14 @@ test "a search answers as the model does" (entries: List<Entry>, first: Term, se
 
 test "a plot lists whom the model does" (entries: List<Entry>, number: PlotNumber) {
   text = unpadded_answer(entries, "a {number}")
-  buried = entries.filter(entry => entry.is_dead() and entry.grave == number)
+  buried = entries.filter(entry => entry.is_dead() and entry.grave?.plot == number)
   holders = entries.filter(entry => entry.is_dead() and entry.deed == number)
   expect text.count("Interment: ") == buried.size and text.count("Deed holder: ") == holders.size
   expect buried.all(entry => text.contains(entry.block("Interment")))
   expect holders.all(entry => text.contains(entry.block("Deed holder")))
 }
 
-// Unlike the proof, this covers doubtful entries and the reading of the file.
+// Unlike the proof, this covers the reading of the file.
 test "an answer is the same without the living" (entries: List<Entry>, term: Term) {
   everyone = directory_of(entries)
   the_dead = directory_of(entries.filter(entry => entry.is_dead()))
