@@ -19,6 +19,7 @@ pub type Directory {
   by_term: Index,
   by_whole_name: Index,
 }
+  claim @people.sorted(comes_before)
   claim @by_term.size == @people.size
   claim every at, person in @people {
     every term: Text {
@@ -31,6 +32,9 @@ pub data Listing { shown: List<Person>, total: Size }
 
 pub fn Directory.new(public: PublicRecords) -> Directory {
   claim is_permutation(result.people, public.people)
+
+  // People of one year, or of none, stay in the file's order.
+  claim keeps_ties(result.people, public.people, comes_before)
 
   people = public.people.sorted_by(person => listing_order(person))
   var by_grave = Index.new()
@@ -59,6 +63,17 @@ pub fn Directory.new(public: PublicRecords) -> Directory {
 fn listing_order(person: Person) -> Int {
   date = person.died else person.interment?.date else return Int.max_value()
   date.year_number()
+}
+
+spec fn comes_before(a: Person, b: Person) -> Bool {
+  year = listed_year(a) else return false
+  other = listed_year(b) else return true
+  year < other
+}
+
+spec fn listed_year(person: Person) -> Int? {
+  if person.died is some(death) { return death.parts().0 }
+  if person.interment?.date is some(burial) { burial.parts().0 } else { none }
 }
 
 fn grave_keys(person: Person) -> List<Text> {

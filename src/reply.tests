@@ -1,6 +1,7 @@
 // These tests compare whole answers with a plain model of README.md's rules, on made-up cemeteries.
 // The names, years and plots are few, so that people often share them.
 import json
+import random
 
 type Word = ann | amy | lee | li
 type PlotNumber = Int where 1 <= it <= 3
@@ -57,6 +58,25 @@ fn Entry.matches(self, term: Term) -> Bool {
   }
 }
 
+fn Entry.is_named(self, terms: [Term]) -> Bool {
+  words = terms.filter(term => term is not :year(_))
+  words == [:word(@first_name), :word(@surname)] or words == [:word(@surname), :word(@first_name)]
+}
+
+// Those who are recorded as dead, by year and then in the file's order.
+fn listed(entries: [Entry]) -> List<Entry> {
+  var result = List<Entry>()
+  for year in [some(1900), 1901, 1902, 2027, none] {
+    for entry in entries {
+      if entry.is_dead() and (entry.died else entry.grave?.date)?.year() == year {
+        result.push(entry)
+      }
+    }
+  }
+
+  result
+}
+
 fn Entry.as_person(self) -> Person {
   Person {
     name: @name(),
@@ -100,40 +120,82 @@ fn Entry.block(self, title: Str) -> Text {
   "{title}: {@name()}\nBorn: {written(@born)}\nDied: {written(@died)}\n"
 }
 
+fn Entry.burial(self) -> Text { "Buried: {written(@grave?.date)}\n" }
+
 fn Entry.row(self) -> Text {
   burial = if @grave is some(grave) { "{written(grave.date)} a{grave.plot}" } else { "- -" }
   "{@name()} {written(@born)} {written(@died)} {burial} A-{@deed}"
 }
 
-test "a search answers as the model does" (entries: List<Entry>, first: Term, second: Term?) {
-  terms: List<Term> = if second is some(term) { [first, term] } else { [first] }
+fn check_search(entries: [Entry], terms: [Term]) {
   text = unpadded_answer(entries, terms.map(term => term.typed()).join(" "))
-  expected = entries.filter(entry => entry.is_dead() and terms.all(term => entry.matches(term)))
-  match expected {
+  found = listed(entries).filter(entry => terms.all(term => entry.matches(term)))
+  match found {
     [] => expect text.contains("% No match.")
     [entry] => {
       expect text.contains(entry.block("Name")) and text.ends_with("Deed to: A-{entry.deed}")
-      expect text.contains("Plot: A-{entry.grave?.plot else 0}\n") == (entry.grave is not none)
+      expect text.contains("{entry.burial()}Plot: A-{entry.grave?.plot else 0}\n")
+        == (entry.grave is not none)
     }
     else => {
-      expect text.contains("% {expected.size} people match.")
-      expect text.contains("cut short") == (expected.size > 50)
-
-      var unlisted = expected.map(entry => entry.row())
-      for row in text.lines()[5..5 + min(expected.size, 50)] {
-        _ = unlisted.remove(unlisted.find_where(other => other == row) else panic("a wrong row"))
-      }
+      ranked = found.filter(entry => entry.is_named(terms))
+        + found.filter(entry => not entry.is_named(terms))
+      rows = ranked.first_items(50).map(entry => entry.row() + "\n").join("")
+      expect text.contains("% {found.size} people match.")
+      expect "{text}\n".ends_with("Plot Deeds\n{rows}{notice(50, found.size, "people")}")
     }
   }
 }
 
+fn check_plot(entries: [Entry], number: PlotNumber) {
+  buried = listed(entries).filter(entry => entry.grave?.plot == number)
+  holders = listed(entries).filter(entry => entry.deed == number)
+  var expected = "% Elm Hill\n\nPlot: A-{number}\n"
+  if buried.is_empty() { expected.add("\n% No interments are listed.\n") }
+  for entry in buried.first_items(200) {
+    expected.add("\n{entry.block("Interment")}{entry.burial()}")
+  }
+
+  expected.add(notice(200, buried.size, "interments"))
+  for entry in holders.first_items(200) { expected.add("\n{entry.block("Deed holder")}") }
+  expected.add(notice(200, holders.size, "deed holders"))
+  expected.add("\n% Deed holders are shown only if they are recorded as dead.")
+
+  expect unpadded_answer(entries, "a {number}") == expected
+}
+
+fn notice(limit: Int, total: Int, what: Str) -> Text {
+  if total <= limit { return "" }
+  "\n% This list was cut short: it shows {limit} of {total} {what}.\n"
+}
+
+test "a search answers as the model does" (entries: List<Entry>, first: Term, second: Term?) {
+  check_search(entries, if second is some(term) { [first, term] } else { [first] })
+}
+
 test "a plot lists whom the model does" (entries: List<Entry>, number: PlotNumber) {
-  text = unpadded_answer(entries, "a {number}")
-  buried = entries.filter(entry => entry.is_dead() and entry.grave?.plot == number)
-  holders = entries.filter(entry => entry.is_dead() and entry.deed == number)
-  expect text.count("Interment: ") == buried.size and text.count("Deed holder: ") == holders.size
-  expect buried.all(entry => text.contains(entry.block("Interment")))
-  expect holders.all(entry => text.contains(entry.block("Deed holder")))
+  check_plot(entries, number)
+}
+
+// Generated cemeteries are too small to have their lists cut.
+test "a cut list leaves out whom the model does" {
+  var rng = random.new(1)
+  dates: List<When?> = [none, :year_1900, :june_1901, :year_1901, :year_1902, :today, :tomorrow]
+  entries = List.filled_by(900, at => Entry {
+    first_name: Word.all[rng.below(4)],
+    surname: Word.all[rng.below(4)],
+    born: if at % 2 == 0 { :year_1900 } else { none },
+    died: dates[rng.below(dates.size)],
+    dead: none,
+    grave: Grave { plot: 1 + rng.below(2), date: dates[rng.below(dates.size)] },
+    deed: 1 + rng.below(2),
+  })
+
+  expect unpadded_answer(entries, "A-1").count("cut short") == 2
+  check_plot(entries, 1)
+  check_search(entries, [:word(:lee)])
+  check_search(entries, [:word(:ann), :word(:ann)])
+  check_search(entries, [:word(:li), :word(:amy), :year(:year_1901)])
 }
 
 // Unlike the proof, this covers the reading of the file.
