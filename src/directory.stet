@@ -1,4 +1,5 @@
 // What visitors may know, arranged for looking things up.
+import ./dates { PartialDate }
 import ./index { Index }
 import ./privacy { PublicRecords }
 import ./records { Label, Person, Plot }
@@ -19,16 +20,26 @@ pub type Directory {
   by_term: Index,
   by_whole_name: Index,
 }
+  claim every key, plot in @plots { spelling.plot_key(plot.number) == key }
   claim @people.sorted(comes_before)
-  claim @by_term.size == @people.size
-  claim every at, person in @people {
-    every term: Text {
-      @by_term.with_key(term).has(at) == search_terms(person).has(term)
-    }
+  claim is_index_of(@by_grave, @people, is_buried_at)
+  claim is_index_of(@by_deed, @people, holds_deed_to)
+  claim is_index_of(@by_term, @people, has_term)
+  claim is_index_of(@by_whole_name, @people, has_whole_name)
+
+spec fn is_index_of(lookup: Index, people: [Person], has_key: fn(Person, Text) -> Bool) -> Bool {
+  lookup.size == people.size and every at, person in people {
+    every key: Text { lookup.with_key(key).has(at) == has_key(person, key) }
   }
+}
 
 // The first few of the people that were found, and how many were found in all.
 pub data Listing { shown: List<Person>, total: Size }
+
+// The listing counts all of these people, and shows the first of them, up to the limit.
+pub spec fn Listing.is_of(self, found: [Person], limit: Int) -> Bool {
+  @total == found.size and @shown == found[..min(found.size, max(limit, 0))]
+}
 
 pub fn Directory.new(public: PublicRecords) -> Directory {
   claim is_permutation(result.people, public.people)
@@ -36,18 +47,20 @@ pub fn Directory.new(public: PublicRecords) -> Directory {
   // People of one year, or of none, stay in the file's order.
   claim keeps_ties(result.people, public.people, comes_before)
 
+  // Every plot can be found by its number.
+  claim every plot in public.plots { result.plots.has(spelling.plot_key(plot.number)) }
+  claim every _, plot in result.plots { public.plots.has(plot) }
+
   people = public.people.sorted_by(person => listing_order(person))
   var by_grave = Index.new()
   var by_deed = Index.new()
   var by_term = Index.new()
   var by_whole_name = Index.new()
   for next, person in people {
-    invariant by_term.size == next
-    invariant every at in 0..next {
-      every term: Text {
-        by_term.with_key(term).has(at) == search_terms(people[at]).has(term)
-      }
-    }
+    invariant is_index_of(by_grave, people[..next], is_buried_at)
+    invariant is_index_of(by_deed, people[..next], holds_deed_to)
+    invariant is_index_of(by_term, people[..next], has_term)
+    invariant is_index_of(by_whole_name, people[..next], has_whole_name)
 
     by_grave.add(grave_keys(person))
     by_deed.add(deed_keys(person))
@@ -84,6 +97,8 @@ fn deed_keys(person: Person) -> List<Text> { person.deeds.map(number => spelling
 
 // A person is found by each word of their name, its initial, and the year of each of their dates.
 fn search_terms(person: Person) -> List<Text> {
+  claim every term: Text { result.has(term) == has_term(person, term) }
+
   words = spelling.words(person.name)
   dates = [person.born, person.died, person.interment?.date]
   words
@@ -95,14 +110,27 @@ fn whole_name_key(words: [Text]) -> Text {
   words.filter(word => not spelling.is_number(word)).sorted().join(" ")
 }
 
-pub fn Directory.plot(self, number: Str) -> read Plot? { @plots.get(spelling.plot_key(number)) }
+pub fn Directory.plot(self, number: Str) -> read Plot? {
+  claim (result is not none) == @plots.has(spelling.plot_key(number))
+  claim if result is some(plot) { spelling.plot_key(plot.number) == spelling.plot_key(number) }
+
+  @plots.get(spelling.plot_key(number))
+}
 
 pub fn Directory.buried_in(self, plot: Plot) -> Listing {
-  list(@people, @by_grave.with_key(spelling.plot_key(plot.number)), max_in_plot)
+  claim result.is_of(@all_buried_at(spelling.plot_key(plot.number)), 200)
+
+  key = spelling.plot_key(plot.number)
+  proof positions_select(@people, @by_grave.with_key(key), person => is_buried_at(person, key))
+  list(@people, @by_grave.with_key(key), max_in_plot)
 }
 
 pub fn Directory.holders_of(self, plot: Plot) -> Listing {
-  list(@people, @by_deed.with_key(spelling.plot_key(plot.number)), max_in_plot)
+  claim result.is_of(@all_holders_of(spelling.plot_key(plot.number)), 200)
+
+  key = spelling.plot_key(plot.number)
+  proof positions_select(@people, @by_deed.with_key(key), person => holds_deed_to(person, key))
+  list(@people, @by_deed.with_key(key), max_in_plot)
 }
 
 // Finds the people who have every one of these terms, which are from `spelling.words`.
@@ -157,7 +185,7 @@ proof fn positions_are_counted(people: [Person], terms: [Text], found: [Size]) {
 }
 
 spec fn is_match(person: Person, terms: [Text]) -> Bool {
-  terms.size > 0 and every term in terms { search_terms(person).has(term) }
+  terms.size > 0 and every term in terms { has_term(person, term) }
 }
 
 fn list(people: [Person], found: [Size], limit: Size) -> Listing {
@@ -165,4 +193,52 @@ fn list(people: [Person], found: [Size], limit: Size) -> Listing {
   claim every place, person in result.shown { person == people[found[place]] }
 
   Listing { shown: found.first_items(limit).map(at => people[at]), total: found.size }
+}
+
+// What follows says who should be found, by looking at everyone and using no index.
+
+pub spec fn Directory.all_buried_at(self, key: Text) -> [Person] {
+  @people.filter(person => is_buried_at(person, key))
+}
+
+pub spec fn Directory.all_holders_of(self, key: Text) -> [Person] {
+  @people.filter(person => holds_deed_to(person, key))
+}
+
+spec fn is_buried_at(person: Person, key: Text) -> Bool {
+  person.interment is some(interment) and spelling.plot_key(interment.plot) == key
+}
+
+spec fn holds_deed_to(person: Person, key: Text) -> Bool {
+  any number in person.deeds { spelling.plot_key(number) == key }
+}
+
+spec fn has_term(person: Person, term: Text) -> Bool {
+  words = spelling.words(person.name)
+  words.has(term)
+    or (any word in words { spelling.initial(word) == term })
+    or is_year_of(person.born, term)
+    or is_year_of(person.died, term)
+    or is_year_of(person.interment?.date, term)
+}
+
+spec fn is_year_of(date: PartialDate?, term: Text) -> Bool {
+  date is some(known) and term == signed_decimal(known.parts().0)
+}
+
+spec fn has_whole_name(person: Person, key: Text) -> Bool {
+  whole_name_key(spelling.words(person.name)) == key
+}
+
+// Looking up the ascending positions of those who pass a test is the same as filtering by it.
+proof fn positions_select(people: [Person], found: [Size], passes: fn(Person) -> Bool) {
+  require index.is_ascending(found), every at in found { at < people.size }
+  require every at, person in people { found.has(at) == passes(person) }
+  claim found.map(at => people[at]) == people.filter(passes)
+
+  if people.size > 0 {
+    last = people.size - 1
+    rest = if found.last() == last { found[..found.size - 1] } else { found }
+    positions_select(people[..last], rest, passes)
+  }
 }
