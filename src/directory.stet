@@ -135,6 +135,10 @@ pub fn Directory.holders_of(self, plot: Plot) -> Listing {
 
 // Finds the people who have every one of these terms, which are from `spelling.words`.
 pub fn Directory.search(self, terms: [Text]) -> Listing {
+  claim result.is_of(@all_matching(terms), 50)
+
+  // Nobody is listed more often than the file has them.
+  claim every person in result.shown { result.shown.count_of(person) <= @people.count_of(person) }
   claim result.total == @people.count(person => is_match(person, terms))
   claim result.shown.size == min(result.total, 50)
   claim every person in result.shown { @people.has(person) and is_match(person, terms) }
@@ -148,18 +152,30 @@ pub fn Directory.search(self, terms: [Text]) -> Listing {
 
   // The index gives the answer that a scan of everyone would.
   prove every at, person in @people { found.has(at) == is_match(person, terms) }
-  proof positions_are_counted(@people, terms, found)
+  proof positions_select(@people, found, person => is_match(person, terms))
 
   // Exact names come first. Someone who is plain John Smith has no fuller name to ask for, so he
   // mustn't be crowded out by those who do.
-  exact = @by_whole_name.with_key(whole_name_key(terms))
+  name = whole_name_key(terms)
+  exact = @by_whole_name.with_key(name)
   ranked = move_to_front(found, exact)
+  proof positions_select(
+    @people,
+    found.filter(at => exact.has(at)),
+    person => is_match(person, terms) and has_whole_name(person, name),
+  )
+  proof positions_select(
+    @people,
+    found.filter(at => not exact.has(at)),
+    person => is_match(person, terms) and not has_whole_name(person, name),
+  )
 
   list(@people, ranked, max_candidates)
 }
 
 fn move_to_front(found: [Size], favored: [Size]) -> List<Size> {
   proved require index.is_ascending(favored)
+  claim result == found.filter(at => favored.has(at)) + found.filter(at => not favored.has(at))
   claim result.size == found.size
   claim every at: Size { result.has(at) == found.has(at) }
 
@@ -169,23 +185,6 @@ fn move_to_front(found: [Size], favored: [Size]) -> List<Size> {
   }
 
   front + back
-}
-
-// A list of just the matching people's positions is as long as the count of those people.
-proof fn positions_are_counted(people: [Person], terms: [Text], found: [Size]) {
-  require index.is_ascending(found), every at in found { at < people.size }
-  require every at, person in people { found.has(at) == is_match(person, terms) }
-  claim found.size == people.count(person => is_match(person, terms))
-
-  if people.size > 0 {
-    last = people.size - 1
-    rest = if found.last() == last { found[..found.size - 1] } else { found }
-    positions_are_counted(people[..last], terms, rest)
-  }
-}
-
-spec fn is_match(person: Person, terms: [Text]) -> Bool {
-  terms.size > 0 and every term in terms { has_term(person, term) }
 }
 
 fn list(people: [Person], found: [Size], limit: Size) -> Listing {
@@ -203,6 +202,16 @@ pub spec fn Directory.all_buried_at(self, key: Text) -> [Person] {
 
 pub spec fn Directory.all_holders_of(self, key: Text) -> [Person] {
   @people.filter(person => holds_deed_to(person, key))
+}
+
+pub spec fn Directory.all_matching(self, terms: [Text]) -> [Person] {
+  name = whole_name_key(terms)
+  @people.filter(person => is_match(person, terms) and has_whole_name(person, name))
+    + @people.filter(person => is_match(person, terms) and not has_whole_name(person, name))
+}
+
+spec fn is_match(person: Person, terms: [Text]) -> Bool {
+  terms.size > 0 and every term in terms { has_term(person, term) }
 }
 
 spec fn is_buried_at(person: Person, key: Text) -> Bool {
