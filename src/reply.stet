@@ -17,10 +17,21 @@ const help = """
 
   """
 
+const headings: List<Text> = ["Name", "Born", "Died", "Buried", "Plot", "Deeds"]
+
+const no_match = "% No match. Send \"help\" to see how to ask.\n"
+
 // Every plot's answer ends with this, so it doesn't reveal which plots have a living holder.
 const privacy_notice = "% Deed holders are shown only if they are recorded as dead.\n"
 
 pub fn answer(cemetery: Directory, line: [u8]) -> Text {
+  claim if line.utf8() is some(query) {
+    result == ("% {cemetery.cemetery}\n\n".bytes + expected_body(cemetery, query.trim())).replace(
+      "\n",
+      "\r\n",
+    )
+  }
+
   query = line.utf8() else return refusal("the query isn't UTF-8. Try it without accents")
   "% {cemetery.cemetery}\n\n{body(cemetery, query.trim())}".replace("\n", "\r\n")
 }
@@ -49,12 +60,14 @@ pub proof fn the_living_leave_no_trace(
 pub fn refusal(reason: Str) -> Text { "% Error: {reason}.\r\n" }
 
 fn body(cemetery: Directory, query: Str) -> Text {
+  claim result == expected_body(cemetery, query)
+
   if query is "" | "?" or query.equals_no_case_ascii("help") { return help }
   if cemetery.plot(query) is some(plot) { return describe_plot(cemetery, plot) }
 
   found = cemetery.search(spelling.words(query))
   match found.shown {
-    [] => "% No match. Send \"help\" to see how to ask.\n"
+    [] => no_match
     [person] => describe_person(cemetery, person)
     else => list_candidates(found)
   }
@@ -77,12 +90,17 @@ fn describe_person(cemetery: Directory, person: Person) -> Text {
 }
 
 fn list_candidates(found: Listing) -> Text {
-  var rows: List<List<Text>> = [["Name", "Born", "Died", "Buried", "Plot", "Deeds"]]
-  for person in found.shown { rows.push(candidate_row(person)) }
-
   "% {found.total} people match. Ask again with a plot number, a fuller name or a year.\n\n"
-    + unicode.format_table(rows, [])
+    + candidate_table(found.shown)
     + cut_short_notice(found, "people")
+}
+
+fn candidate_table(people: [Person]) -> Text {
+  claim result == unicode.format_table([headings] + people.map(person => candidate_row(person)), [])
+
+  var rows: List<List<Text>> = [headings]
+  for person in people { rows.push(candidate_row(person)) }
+  unicode.format_table(rows, [])
 }
 
 fn candidate_row(person: Person) -> List<Text> {
@@ -101,21 +119,42 @@ fn plot_named(cemetery: Directory, number: Str) -> read Plot {
 }
 
 fn describe_plot(cemetery: Directory, plot: Plot) -> Text {
+  claim result == expected_for_plot(cemetery, plot)
+
   var text = plot_fields("Plot", plot)
   buried = cemetery.buried_in(plot)
   if buried.total == 0 { text.add("\n% No interments are listed.\n") }
-  for person in buried.shown {
-    text.add("\n{person_fields("Interment", person)}{date_field("Buried", person.interment?.date)}")
-  }
-
+  text.add(interment_entries(buried.shown))
   text.add(cut_short_notice(buried, "interments"))
 
   holders = cemetery.holders_of(plot)
-  for person in holders.shown { text.add("\n{person_fields("Deed holder", person)}") }
+  text.add(holder_entries(holders.shown))
   text.add(cut_short_notice(holders, "deed holders"))
 
   "{text}\n{privacy_notice}"
 }
+
+fn interment_entries(people: [Person]) -> Text {
+  claim result == people.flat_map(person => interment_entry(person).bytes)
+
+  var text = ""
+  for person in people { text.add(interment_entry(person)) }
+  text
+}
+
+fn holder_entries(people: [Person]) -> Text {
+  claim result == people.flat_map(person => holder_entry(person).bytes)
+
+  var text = ""
+  for person in people { text.add(holder_entry(person)) }
+  text
+}
+
+fn interment_entry(person: Person) -> Text {
+  "\n{person_fields("Interment", person)}{date_field("Buried", person.interment?.date)}"
+}
+
+fn holder_entry(person: Person) -> Text { "\n{person_fields("Deed holder", person)}" }
 
 // Returns nothing if the list is whole.
 fn cut_short_notice(listing: Listing, what: Str) -> Text {
@@ -140,3 +179,48 @@ fn date_text(date: PartialDate?) -> Text {
 }
 
 fn field(name: Str, value: Str) -> Text { "{"{name}:".pad_end(value_column)}{value}\n" }
+
+// What follows says what an answer has to be, in terms of everyone who should be found. It leaves
+// the layout of each person and plot to the code.
+
+spec fn expected_body(cemetery: Directory, query: Str) -> [u8] {
+  if query is "" | "?" or query.equals_no_case_ascii("help") { return help.bytes }
+  if cemetery.plot(query) is some(plot) { return expected_for_plot(cemetery, plot) }
+  expected_for_search(cemetery, cemetery.all_matching(spelling.words(query)))
+}
+
+// One person's record is given only if nobody else matches.
+spec fn expected_for_search(cemetery: Directory, found: [Person]) -> [u8] {
+  if found.size == 0 { return no_match.bytes }
+  if found.size == 1 { return describe_person(cemetery, found[0]).bytes }
+  "% ".bytes
+    + signed_decimal(found.size)
+    + " people match. Ask again with a plot number, a fuller name or a year.\n\n".bytes
+    + candidate_table(found[..min(found.size, 50)]).bytes
+    + expected_notice(50, found.size, "people")
+}
+
+spec fn expected_for_plot(cemetery: Directory, plot: Plot) -> [u8] {
+  buried = cemetery.all_buried_at(spelling.plot_key(plot.number))
+  holders = cemetery.all_holders_of(spelling.plot_key(plot.number))
+  plot_fields("Plot", plot).bytes
+    + (if buried.size == 0 { "\n% No interments are listed.\n" } else { "" }).bytes
+    + interment_entries(buried[..min(buried.size, 200)]).bytes
+    + expected_notice(200, buried.size, "interments")
+    + holder_entries(holders[..min(holders.size, 200)]).bytes
+    + expected_notice(200, holders.size, "deed holders")
+    + "\n".bytes
+    + privacy_notice.bytes
+}
+
+// A list that leaves anyone out says so, with the true total.
+spec fn expected_notice(limit: Int, total: Int, what: Str) -> [u8] {
+  if total <= limit { return [] }
+  "\n% This list was cut short: it shows ".bytes
+    + signed_decimal(limit)
+    + " of ".bytes
+    + signed_decimal(total)
+    + " ".bytes
+    + what.bytes
+    + ".\n".bytes
+}
