@@ -318,6 +318,16 @@ test "the server doesn't start on a missing or damaged file" with scenarios {
   })
 }
 
+test "a mistake in the last entry refuses the whole file, and the log names nobody" with scenarios {
+  mistake = each(`"deeds": ["A-2"]`, `"born": "Priya"`, `"dead": "Priya"`, `"phone": "Priya"`)
+  file = one_plot_with([buried("Ann Lee", 1900), `{"name": "Priya Raman", ` + mistake + "}"])
+  scenarios.run(main, autostart: false, files: [("records.json", file)], () => {
+    ended = run_command("--listen 127.0.0.1:8090 --records records.json")
+    expect ended.exit_code == 2 and ended.stdout == ""
+    expect ended.stderr.contains("people[1]") and not ended.stderr.contains("Priya")
+  })
+}
+
 test "a shutdown doesn't wait for a silent client" with scenarios {
   with_server(() => {
     _ = write_bytes("silent", "", 1s)

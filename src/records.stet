@@ -57,6 +57,13 @@ pub Mistake is Shown {
 
 // Unknown fields are refused, so that a misspelled one isn't silently lost.
 pub fn parse(file: [u8]) -> Records {
+  // A file is accepted exactly if all of it is sound, and then nothing in it is dropped.
+  claim if succeeds {
+    json.decode_strict<Records>(file) returns all and result == all and is_sound(all)
+  }
+
+  claim if json.decode_strict<Records>(file) returns all and is_sound(all) { succeeds }
+
   all = json.decode_strict<Records>(file)
   plot_keys = check_plots(all.plots)
   for at, person in all.people { check_person(person, at, plot_keys) }
@@ -65,8 +72,16 @@ pub fn parse(file: [u8]) -> Records {
 
 // Returns the plots' keys.
 fn check_plots(plots: [Plot]) -> Set<Text> {
+  claim succeeds == are_sound_plots(plots)
+  claim if succeeds {
+    every key: Text { result.has(key) == has_plot(plots, key) }
+  }
+
   var keys = Set<Text>()
   for at, plot in plots {
+    invariant are_sound_plots(plots[..at])
+    invariant every key: Text { keys.has(key) == has_plot(plots[..at], key) }
+
     key = spelling.plot_key(plot.number)
 
     // Without a digit, a plot's number could be taken for a name.
@@ -78,6 +93,8 @@ fn check_plots(plots: [Plot]) -> Set<Text> {
 }
 
 fn check_person(person: Person, at: Int, plot_keys: Set<Text>) {
+  claim succeeds == is_sound_person(person, key => plot_keys.has(key))
+
   if spelling.words(person.name).is_empty() { fail Mistake.name_without_word(at) }
 
   var keys = person.deeds.map(number => spelling.plot_key(number))
@@ -85,4 +102,27 @@ fn check_person(person: Person, at: Int, plot_keys: Set<Text>) {
   if person.interment is some(interment) { keys.push(spelling.plot_key(interment.plot)) }
   if keys.is_empty() { fail Mistake.no_plot(at) }
   if not keys.all(key => plot_keys.has(key)) { fail Mistake.unknown_plot(at) }
+}
+
+spec fn is_sound(all: Records) -> Bool {
+  are_sound_plots(all.plots)
+    and every person in all.people { is_sound_person(person, key => has_plot(all.plots, key)) }
+}
+
+spec fn are_sound_plots(plots: [Plot]) -> Bool {
+  plots.all_distinct(plot => spelling.plot_key(plot.number)) and every plot in plots {
+    any byte in spelling.plot_key(plot.number).bytes { byte.is_digit() }
+  }
+}
+
+spec fn is_sound_person(person: Person, is_plot: fn(Text) -> Bool) -> Bool {
+  spelling.words(person.name).size > 0
+    and (person.interment is not none or person.deeds.size > 0)
+    and (if person.interment is some(interment) { is_plot(spelling.plot_key(interment.plot)) })
+    and (every number in person.deeds { is_plot(spelling.plot_key(number)) })
+    and person.deeds.all_distinct(number => spelling.plot_key(number))
+}
+
+spec fn has_plot(plots: [Plot], key: Text) -> Bool {
+  any plot in plots { spelling.plot_key(plot.number) == key }
 }

@@ -33,3 +33,13 @@ test "a death that's stated unclearly is refused" {
   death = each(`"died": ""`, `"died": "no"`, `"dead": "no"`, `"dead": false, "dead": true`)
   expect with_person(`"name": "Ann", "deeds": ["A-1"], ` + death) fails json.Error { .. }
 }
+
+const sample: [u8] = embed "../sample/elm-hill.json"
+
+test "a file that's cut off anywhere, or has more after its end, is refused" {
+  whole = sample.trim()
+  expect parse(whole).people.size == 6
+  for size in 0..whole.size { expect parse(whole[..size]) fails json.Error { .. } }
+  expect parse(concat([whole, whole])) fails json.Error { .. }
+  expect parse(concat([whole[..whole.size - 1], `, "people": []}`])) fails json.Error { .. }
+}
