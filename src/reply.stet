@@ -57,6 +57,22 @@ pub proof fn the_living_leave_no_trace(
     == without.people.filter(person => privacy.is_recorded_dead(person, today))
 }
 
+// Someone who is recorded as dead is found by their own name, their grave and each of their deeds.
+pub proof fn the_dead_are_found(all: Records, person: Person, today: time.Date) {
+  require all.people.has(person), privacy.is_recorded_dead(person, today)
+  require spelling.words(person.name).size > 0  // as records.parse ensures
+
+  spec cemetery = Directory.new(privacy.publish(all, today))
+  claim cemetery.all_matching(spelling.words(person.name)).has(person)
+  claim if person.interment is some(interment) {
+    cemetery.all_buried_at(spelling.plot_key(interment.plot)).has(person)
+  }
+
+  claim every number in person.deeds {
+    cemetery.all_holders_of(spelling.plot_key(number)).has(person)
+  }
+}
+
 pub fn refusal(reason: Str) -> Text { "% Error: {reason}.\r\n" }
 
 fn body(cemetery: Directory, query: Str) -> Text {

@@ -206,6 +206,38 @@ test "an answer is the same without the living" (entries: List<Entry>, term: Ter
   for query in queries { expect answer(everyone, query) == answer(the_dead, query) }
 }
 
+// The model's names are plain ASCII, and these may be anything that a file can hold.
+test "any name and any plot number can be asked for as they're written" (
+  name: records.Label,
+  section: records.Label,
+) {
+  number = records.Label.of("{section.first_bytes(190)} 7") else panic("that's a label")
+  died = When.day_1901.date()
+  person = Person {
+    name,
+    born: none,
+    died,
+    dead: none,
+    interment: records.Interment { plot: number, date: none },
+  }
+
+  file = json.encode(Records {
+    cemetery: "Elm Hill",
+    plots: [Plot { number, location: none }],
+    people: [person],
+  })
+
+  all = records.parse(file) catch records.Mistake.name_without_word(_) { return }
+  cemetery = Directory.new(privacy.publish(all, time.Date { year: 2027, month: 1, day: 6 }))
+
+  for query in [name, number] {
+    if query.trim().equals_no_case_ascii("help") { continue }
+    text = answer(cemetery, query)
+    expect text.contains("{name}\r\nBorn:        unknown\r\nDied:        1901-07-14\r\n")
+    expect text.contains("Plot:        {number}\r\n") and is_plain_text(text)
+  }
+}
+
 fn is_plain_text(text: Str) -> Bool {
   text.ends_with("\r\n") and not text.replace("\r\n", "").chars.any(c => c.is_unsafe_to_print())
 }
