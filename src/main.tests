@@ -272,6 +272,13 @@ test "a trickling client is cut off after ten seconds, while others get answers"
   })
 }
 
+test "a client that goes on sending after its line gets one answer" with scenarios {
+  with_server(() => {
+    rest = each("A-12\r\n".repeat(1000), "x".repeat(5000), "A-")
+    expect exchange("B-7\r\n{rest}") == ask("B-7")
+  })
+}
+
 test "a client that doesn't read the largest answer holds up nobody" with scenarios {
   name = "x".repeat(200)
   person = "\{\"name\": \"{name}\", \"interment\": \{\"plot\": \"A-1\"}, \"deeds\": [\"A-1\"]}"

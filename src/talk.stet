@@ -20,10 +20,17 @@ pub const options: listener.Options = listener.Options {
 }
 
 pub fn handle_connection(edit connection: listener.Connection, cemetery: Directory) {
+  // One line is read, and its answer is sent once.
+  claim listener.Connection.read_line.calls.size <= 1
   claim listener.Connection.send.calls.size <= 1
+  claim if succeeds { listener.Connection.send returned _ }
   claim before listener.Connection.send(_, bytes) {
-    any reply.answer(_, _) returned text { bytes == text.bytes }
+    any listener.Connection.read_line(_, _) returned request {
+      bytes == reply.answer(cemetery, request).bytes
+    }
   }
+
+  claim never uses network except [listener.Connection.read_line, listener.Connection.send]
 
   connection.mark_idle()  // A shutdown doesn't wait for a client that hasn't asked anything.
   line = connection.read_line(max_line_size)
