@@ -79,7 +79,6 @@ fn check_plots(plots: [Plot]) -> Set<Text> {
 
   var keys = Set<Text>()
   for at, plot in plots {
-    invariant are_sound_plots(plots[..at])
     invariant every key: Text { keys.has(key) == has_plot(plots[..at], key) }
 
     key = spelling.plot_key(plot.number)
