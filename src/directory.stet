@@ -42,6 +42,7 @@ pub spec fn Listing.is_of(self, found: [Person], limit: Int) -> Bool {
 }
 
 pub fn Directory.new(public: PublicRecords) -> Directory {
+  claim result.cemetery == public.cemetery
   claim is_permutation(result.people, public.people)
 
   // People of one year, or of none, stay in the file's order.
@@ -111,7 +112,7 @@ fn whole_name_key(words: [Text]) -> Text {
 }
 
 pub fn Directory.plot(self, number: Str) -> read Plot? {
-  claim (result is not none) == @plots.has(spelling.plot_key(number))
+  claim result == @plots.get(spelling.plot_key(number))
   claim if result is some(plot) { spelling.plot_key(plot.number) == spelling.plot_key(number) }
 
   @plots.get(spelling.plot_key(number))

@@ -25,12 +25,7 @@ const no_match = "% No match. Send \"help\" to see how to ask.\n"
 const privacy_notice = "% Deed holders are shown only if they are recorded as dead.\n"
 
 pub fn answer(cemetery: Directory, line: [u8]) -> Text {
-  claim if line.utf8() is some(query) {
-    result == ("% {cemetery.cemetery}\n\n".bytes + expected_body(cemetery, query.trim())).replace(
-      "\n",
-      "\r\n",
-    )
-  }
+  claim if line.utf8() is some(query) { result == expected_answer(cemetery, query) }
 
   query = line.utf8() else return refusal("the query isn't UTF-8. Try it without accents")
   "% {cemetery.cemetery}\n\n{body(cemetery, query.trim())}".replace("\n", "\r\n")
@@ -198,6 +193,11 @@ fn field(name: Str, value: Str) -> Text { "{"{name}:".pad_end(value_column)}{val
 
 // What follows says what an answer has to be, in terms of everyone who should be found. It leaves
 // the layout of each person and plot to the code.
+
+spec fn expected_answer(cemetery: Directory, query: Str) -> [u8] {
+  text = "% {cemetery.cemetery}\n\n".bytes + expected_body(cemetery, query.trim())
+  text.replace("\n", "\r\n")
+}
 
 spec fn expected_body(cemetery: Directory, query: Str) -> [u8] {
   if query is "" | "?" or query.equals_no_case_ascii("help") { return help.bytes }
