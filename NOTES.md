@@ -31,4 +31,6 @@
   is entered in advance is hidden until a start on or after that day.
 - A year before 1000 is a mistake in the file, and so is a field that README.md doesn't list.
 - A line has to end in CR LF or LF to be answered, and anything after it is ignored.
+- When every slot is taken, a client that hasn't finished its line may be cut off before its time is
+  up, to make room for a new one.
 - Queries aren't logged.

@@ -55,21 +55,48 @@ With a million people, it starts in about 6 seconds and uses under 1 GB, and the
 that was tried took 30 ms.
 
 ## What's proved
-The proofs begin after the file has been parsed, and cover the calls that return.
-- If a person's entry has no sign of death, or has `"dead": false`, then removing it changes no byte
-  of the answer to any query.
-- Nobody is published whose year of death is still to come. Everyone with a sign of death, and without
-  `"dead": false`, is published if any dates of death and burial are in years after their birth's
-  and before this one.
-- A name search counts exactly the published people who have all of the query's terms. It picks only
-  such people, as many as there are up to 50, and misses none if there are no more than that.
-- A connection's handler sends at most one answer, which is the text that the answering function
-  returned.
+The proofs cover the calls that return, so they don't rule out a panic. They take the splitting of a
+text into words, initials and plot numbers as given, whatever it does. The numbers in brackets are
+the rules in NOTES.md.
+
+- **The living leave no trace (1).** Exactly those who are recorded as dead, by the rule above and
+  to the day, are published. Removing anyone else from the decoded file, even someone whose death is
+  in doubt, changes no byte of the answer to any query. The day is the clock's date in UTC at the
+  start.
+- **The dead are found (2).** Each is among the matches for their own name, and among the people of
+  their grave's plot and of each plot that they held. Every plot is found by its number. A list may
+  still be cut before it reaches them.
+- **Lists have the right people, in order (2, 3).** A search finds exactly the published people who
+  have all of its terms, and a plot exactly those who are buried there or held it. No entry of the
+  file is in a list twice. They're ordered by year of death, or else of burial, with the undated
+  last and ties in the file's order, and a search puts exact names first. What counts as an exact
+  name is only tested.
+- **The server never picks for you (3).** A search gets one person's record only if nobody else
+  matches. If several do, it gets their number, and a row for each of the first 50.
+- **A cut list says so (4).** An answer has the notice, with the true total, exactly when a list has
+  over 50 candidates, or over 200 interments or deed holders.
+- **One line gets one answer (6).** A connection's handler reads at most one line, and sends nothing
+  but the answer to that line, at most once. It has sent it unless it fails, as it does when the
+  client is cut off or leaves.
+- **A file is used whole or not at all (7).** Once its JSON is decoded, it's accepted exactly if its
+  plots have different numbers with a digit, and every person has a name with a word, a plot, no
+  unknown plot and no repeated deed. Visitors are answered only from a file that was accepted.
+
+## What's checked as it runs
+A text's size and characters, and a year's range, are checked as the file is read. If the checks on
+the file ever let through a person whose plot doesn't exist, asking for their record would panic,
+which ends just that connection.
 
 ## What's only tested
-- Reading and checking the file, and the other comparisons of dates.
-- How a name or a query becomes terms, finding a plot and its people, and the order of a list.
-- The wording of answers, including the choice between a record and a list, and the notice that a
-  list was cut short. Answers are compared with a plain model, on generated cemeteries.
-- Cutting off slow and overlong requests while others are served, on a simulated network, and on
-  real sockets with 300,000 people.
+- Decoding the JSON and its dates, including refusing a file that's cut off.
+- How a name, a query or a plot's number is split into words and initials.
+- The layout of one person's record, row or entry, including that it has their own dates and plot,
+  and that an answer is plain text. Answers are compared with a plain model, on generated cemeteries
+  and on one whose lists are cut.
+- All of rule 5, and the errors that are sent when a client is cut off. On real sockets, an answer
+  has to come within half a second behind a burst of 3,000 slow clients, when slow clients have
+  every slot, and beside 200 that trickle at a server with 300,000 people.
+- That the connection closes, and that the log doesn't name a living person.
+
+Nothing checks how long an answer takes behind a flood of whole queries. They share one core, so 500
+searches that each matched 300,000 people took about 10 seconds in all.
