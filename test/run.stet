@@ -93,6 +93,32 @@ fn check_full_server(port: net.Port) {
   })
 }
 
+// Clients take every slot, send these bytes, and then never stop sending.
+fn check_endless_senders(port: net.Port, first_bytes: [u8]) {
+  with_server(cemetery_of(10), port, max_files: 256, () => {
+    var senders = List<net.Conn>()
+    for _ in 0..200 {
+      sender = net.connect("127.0.0.1", port)
+      _ = Net.write(sender, first_bytes)
+      senders.push(sender)
+    }
+
+    tasks.cancel_when(
+      () => {
+        _ = tasks.sleep(200ms)
+        expect_prompt_answer(port)
+      },
+      () => keep_sending(senders),
+    )
+  })
+}
+
+fn keep_sending(clients: [net.Conn]) {
+  while tasks.sleep(5ms) is :woke {
+    for client in clients { _ = Net.write(client, "x") }
+  }
+}
+
 fn with_server<E>(records: Str, port: net.Port, max_files: Int = 8192, check: fn() fails E) {
   program = Env.get("PROGRAM") else panic("PROGRAM isn't set")
   io.save("records.json", records)
@@ -119,4 +145,5 @@ fn main() {
 
   check_bursts(port)
   check_full_server(port)
+  check_endless_senders(port, "x".repeat(600))
 }
