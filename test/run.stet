@@ -93,24 +93,30 @@ fn check_full_server(port: net.Port) {
   })
 }
 
-// Clients take every slot, send these bytes, and then never stop sending.
-fn check_endless_senders(port: net.Port, first_bytes: [u8]) {
-  with_server(cemetery_of(10), port, max_files: 256, () => {
-    var senders = List<net.Conn>()
-    for _ in 0..200 {
-      sender = net.connect("127.0.0.1", port)
-      _ = Net.write(sender, first_bytes)
-      senders.push(sender)
-    }
+// However a client begins, it can't keep a slot from a visitor by never ceasing to send.
+fn check_endless_senders(port: net.Port) {
+  beginnings: List<List<u8>> = [
+    concat(["x"]),
+    concat(["x".repeat(600)]),
+    concat(["A-1\r\n"]),
+    concat(["\r\n"]),
+    [0xff, '\r', '\n'],
+    concat(["GET / HTTP/1.1\r\n"]),
+  ]
 
-    tasks.cancel_when(
-      () => {
-        _ = tasks.sleep(200ms)
-        expect_prompt_answer(port)
-      },
-      () => keep_sending(senders),
-    )
-  })
+  for first_bytes in beginnings {
+    with_server(cemetery_of(10), port, max_files: 256, () => {
+      senders = connect_many(port, 200)
+      for sender in senders { _ = Net.write(sender, first_bytes) }
+      tasks.cancel_when(
+        () => {
+          _ = tasks.sleep(200ms)
+          expect_prompt_answer(port)
+        },
+        () => keep_sending(senders),
+      )
+    })
+  }
 }
 
 fn keep_sending(clients: [net.Conn]) {
@@ -145,5 +151,5 @@ fn main() {
 
   check_bursts(port)
   check_full_server(port)
-  check_endless_senders(port, "x".repeat(600))
+  check_endless_senders(port)
 }
