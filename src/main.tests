@@ -220,10 +220,10 @@ test "an exact name isn't crowded out by longer ones" with scenarios {
   })
 }
 
-// The listener closes a connection that begins as HTTP does.
 test "a name that looks like an HTTP method is still a name" with scenarios {
   with_records(one_plot_with([buried("Emily Post", 1960), buried("Edith Head", 1981)]), () => {
     expect ask("POST EMILY").contains("Emily Post") and ask("HEAD E").contains("Edith Head")
+    expect ask("GET / HTTP/1.1").contains(no_match)
   })
 }
 

@@ -14,6 +14,14 @@ pub const options: listener.Options = listener.Options {
   files_per_connection: 0,
   memory_per_connection: 128 << 10,  // for the answer about a crowded plot with long names
 
+  // A client that goes on sending after its answer keeps its slot for four times this, and can't be
+  // evicted. That has to be less than the 100 ms for which a visitor waits for a slot.
+  close_wait: 20ms,
+
+  // A browser's request is answered as any other line is, since a query changes nothing. The
+  // listener would refuse it, but then let it keep its slot for half a second.
+  http: true,
+
   // The listener's line for new clients moves by one a millisecond while those ahead send nothing
   // useful, so a burst of slow ones would hold up everyone. Queries take turns on the core anyway.
   queues_new_callers: false,
