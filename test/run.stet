@@ -39,7 +39,7 @@ fn ask(port: net.Port, query: Str, expected: Str) -> Duration {
 
 fn expect_prompt_answer(port: net.Port) {
   elapsed = ask(port, "A-7", "Buried:      1907")
-  if elapsed > 500ms { panic("slow clients held up an answer for {elapsed}") }
+  if elapsed > 500ms { panic("other clients held up an answer for {elapsed}") }
 }
 
 fn connect_many(port: net.Port, count: Size) -> List<net.Conn> {
@@ -59,6 +59,14 @@ fn check_largest_queries(port: net.Port) {
   plain = ask(port, "j s", everyone)
   repeated = ask(port, "j s ".repeat(128), everyone)
   if repeated > plain * 10 + 200ms { panic("a repeated word took {repeated}, against {plain}") }
+}
+
+// Each of these searches is a few bytes long, and matches everyone.
+fn check_flood(port: net.Port) {
+  flood = connect_many(port, 100)
+  for client in flood { client.add("john smith j s\r\n") }
+  expect_prompt_answer(port)
+  for client in flood { expect_reply(client, "it shows 50 of {people_count} people") }
 }
 
 fn check_slow_clients(port: net.Port) {
@@ -146,6 +154,7 @@ fn main() {
     for at, client in clients { expect_reply(client, "Plot:        A-{at}\r\n") }
 
     check_largest_queries(port)
+    check_flood(port)
     check_slow_clients(port)
   })
 
