@@ -37,8 +37,8 @@ fn ask(port: net.Port, query: Str, expected: Str) -> Duration {
   Clock.monotonic() - started
 }
 
-fn expect_prompt_answer(port: net.Port) {
-  elapsed = ask(port, "A-7", "Buried:      1907")
+fn expect_prompt_answer(port: net.Port, query: Str = "A-7", expected: Str = "Buried:      1907") {
+  elapsed = ask(port, query, expected)
   if elapsed > 500ms { panic("other clients held up an answer for {elapsed}") }
 }
 
@@ -61,12 +61,26 @@ fn check_largest_queries(port: net.Port) {
   if repeated > plain * 10 + 200ms { panic("a repeated word took {repeated}, against {plain}") }
 }
 
-// Each of these searches is a few bytes long, and matches everyone.
-fn check_flood(port: net.Port) {
-  flood = connect_many(port, 100)
-  for client in flood { client.add("john smith j s\r\n") }
-  expect_prompt_answer(port)
-  for client in flood { expect_reply(client, "it shows 50 of {people_count} people") }
+// A flood of any kind of query holds up neither a plot nor a narrow search, and is itself answered.
+fn check_floods(port: net.Port) {
+  everyone = "it shows 50 of {people_count} people"
+  floods: List<(Text, Text)> = [
+    ("j", everyone),
+    ("john smith", everyone),
+    ("john smith j s", everyone),
+    ("j s ".repeat(128), everyone),
+    ("john smith j s 1950", "it shows 50 of {people_count / 100} people"),
+    ("john smith j s x", "No match"),
+    ("A-0", "it shows 200 of {people_count} deed holders"),
+  ]
+
+  for (query, expected) in floods {
+    flood = connect_many(port, 100)
+    for client in flood { client.add("{query}\r\n") }
+    expect_prompt_answer(port)
+    expect_prompt_answer(port, "smith 1950", "{people_count / 100} people match")
+    for client in flood { expect_reply(client, expected) }
+  }
 }
 
 fn check_slow_clients(port: net.Port) {
@@ -154,7 +168,7 @@ fn main() {
     for at, client in clients { expect_reply(client, "Plot:        A-{at}\r\n") }
 
     check_largest_queries(port)
-    check_flood(port)
+    check_floods(port)
     check_slow_clients(port)
   })
 
