@@ -35,4 +35,6 @@
   the part of its answer that it hadn't received.
 - When every slot is taken, a client that hasn't finished its line may be cut off before its time is
   up, to make room for a new one.
+- A search whose every word is shared by over 5,000 people waits in line with other such searches,
+  and addresses take turns. After 30 seconds in line, it's told that the server is busy.
 - Queries aren't logged.

@@ -174,6 +174,11 @@ pub fn Directory.search(self, terms: [Text]) -> Listing {
   list(@people, ranked, max_candidates)
 }
 
+// Returns how many people a search looks at, which is those who have its rarest term.
+pub fn Directory.search_cost(self, terms: [Text]) -> Size {
+  terms.map(term => @by_term.with_key(term).size).min() else 0
+}
+
 fn move_to_front(found: [Size], favored: [Size]) -> List<Size> {
   proved require index.is_ascending(favored)
   claim result == found.filter(at => favored.has(at)) + found.filter(at => not favored.has(at))

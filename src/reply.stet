@@ -31,6 +31,12 @@ pub fn answer(cemetery: Directory, line: [u8]) -> Text {
   "% {cemetery.cemetery}\n\n{body(cemetery, query.trim())}".replace("\n", "\r\n")
 }
 
+// Returns true if the answer to this line may take more than about half a millisecond.
+pub fn is_broad_search(cemetery: Directory, line: [u8]) -> Bool {
+  query = line.utf8() else return false
+  cemetery.plot(query) is none and cemetery.search_cost(spelling.words(query)) > 5000
+}
+
 // Removing someone who is treated as living from the file changes no byte of the answer to any
 // query. That includes someone whose record of death is in doubt.
 pub proof fn the_living_leave_no_trace(

@@ -1,10 +1,13 @@
 // Handles one connection, which carries one query and its answer.
+import cores
 import net
 import server/listener
+import server/slots
 import ./directory { Directory }
 import ./reply
 
 const max_line_size = 512  // in bytes, which is ample for the longest name that a file may have
+const max_wait_for_turn = 30s
 
 pub const options: listener.Options = listener.Options {
   idle_timeout: 10s,          // to begin the line
@@ -23,7 +26,7 @@ pub const options: listener.Options = listener.Options {
   http: true,
 
   // The listener's line for new clients moves by one a millisecond while those ahead send nothing
-  // useful, so a burst of slow ones would hold up everyone. Queries take turns on the core anyway.
+  // useful, so a burst of slow ones would hold up everyone.
   queues_new_callers: false,
 }
 
@@ -42,7 +45,19 @@ pub fn handle_connection(edit connection: listener.Connection, cemetery: Directo
 
   connection.mark_idle()  // A shutdown doesn't wait for a client that hasn't asked anything.
   line = connection.read_line(max_line_size)
-  connection.send(reply.answer(cemetery, line))
+  answer = answer_in_turn(cemetery, line) else fail listener.EndReason.full
+  connection.send(answer)
+}
+
+// Broad searches wait for a core of their own, so that they hold up no other query, and only a few
+// hold memory at once. Addresses take turns. Returns none if the wait is too long, or is canceled.
+fn answer_in_turn(cemetery: Directory, line: [u8]) -> Text? {
+  claim if result is some(answer) { answer == reply.answer(cemetery, line) }
+
+  if not reply.is_broad_search(cemetery, line) { return reply.answer(cemetery, line) }
+  try slots.run_when_free("broad searches", () => cores.count(), max_wait_for_turn, () => {
+    cores.compute(() => reply.answer(cemetery, line))
+  })
 }
 
 // The listener calls this whenever a connection ends, unless handle_connection returned normally.
