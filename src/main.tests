@@ -131,6 +131,21 @@ test "a crowded plot's lists say when they're cut short" with scenarios {
   })
 }
 
+test "a holder of thousands of deeds doesn't make an answer huge" with scenarios {
+  numbers = List.filled_by(20_000, at => "\"A-{at}\"")
+  plots = numbers.map(number => "\{\"number\": {number}}").join(",")
+  founder = "\{\"name\": \"Ann Lee\", \"dead\": true, \"deeds\": [{numbers.join(",")}]}"
+  people = [founder, buried("Cy Lee", 1900)].join(",")
+  with_records(
+    "\{\"cemetery\": \"Elm Hill\", \"plots\": [{plots}], \"people\": [{people}]}",
+    () => {
+      for query in ["Ann Lee", "Lee"] {
+        expect ask(query).size <= talk.options.memory_per_connection
+      }
+    },
+  )
+}
+
 test "one match gets the person's dates, grave and deeds" with scenarios {
   with_server(() => {
     expect ask("John Smith 1980") == from_elm_hill("""
