@@ -27,7 +27,8 @@ Ask it with any WHOIS client (whose usual port is 43), or from bash:
 | `help`, `?` or an empty line | Instructions |
 
 Case, accents and apostrophes don't matter. One match gets the person's record, and several get a
-list of up to 50, with exact names first. A list that's cut short says so, and gives the total.
+list of up to 50, with exact names first. A record has up to 200 of the person's deeds, and a row in
+a list has up to 5. A list that's cut short says so, and gives the total.
 
 Queries and answers are in UTF-8. A query may have 512 bytes. A client has 10 seconds to begin it
 and 10 more to finish it, and is dropped if it then reads nothing for 10 seconds.
@@ -74,7 +75,8 @@ the rules in NOTES.md.
 - **The server never picks for you (3).** A search gets one person's record only if nobody else
   matches. If several do, it gets their number, and a row for each of the first 50.
 - **A cut list says so (4).** An answer has the notice, with the true total, exactly when a list has
-  over 50 candidates, or over 200 interments or deed holders.
+  over 50 candidates, or over 200 interments, deed holders or deeds in a record. The count of deeds
+  in a candidate's row is only tested.
 - **One line gets one answer (6).** A connection's handler reads at most one line, and sends nothing
   but the answer to that line, at most once. It has sent it unless it fails, as it does when the
   client is cut off or leaves.

@@ -131,19 +131,34 @@ test "a crowded plot's lists say when they're cut short" with scenarios {
   })
 }
 
+// Returns a file in which Ann Lee held this many plots, from A-1 on, and Cy Lee is buried in A-1.
+fn deeds_of_ann_lee(count: Size) -> Text {
+  numbers = List.filled_by(count, at => "\"A-{at + 1}\"")
+  plots = numbers.map(number => `{"number": ` + number + "}").join(",")
+  ann = `{"name": "Ann Lee", "dead": true, "deeds": [` + numbers.join(",") + "]}"
+  people = [ann, buried("Cy Lee", 1900)].join(",")
+  `{"cemetery": "Elm Hill", "plots": [` + plots + `], "people": [` + people + "]}"
+}
+
 test "a holder of thousands of deeds doesn't make an answer huge" with scenarios {
-  numbers = List.filled_by(20_000, at => "\"A-{at}\"")
-  plots = numbers.map(number => "\{\"number\": {number}}").join(",")
-  founder = "\{\"name\": \"Ann Lee\", \"dead\": true, \"deeds\": [{numbers.join(",")}]}"
-  people = [founder, buried("Cy Lee", 1900)].join(",")
-  with_records(
-    "\{\"cemetery\": \"Elm Hill\", \"plots\": [{plots}], \"people\": [{people}]}",
-    () => {
-      for query in ["Ann Lee", "Lee"] {
-        expect ask(query).size <= talk.options.memory_per_connection
-      }
-    },
-  )
+  with_records(deeds_of_ann_lee(20_000), () => {
+    for query in ["Ann Lee", "Lee"] { expect ask(query).size <= talk.options.memory_per_connection }
+    expect ask("A-20000").contains("Deed holder: Ann Lee")
+  })
+}
+
+test "a person's deeds say when they're cut short" with scenarios {
+  count = each(5, 6, 200, 201)
+  with_records(deeds_of_ann_lee(count), () => {
+    record = ask("Ann Lee")
+    expect record.count("Deed to: ") == min(count, 200)
+    expect record.ends_with(
+      if count == 201 { "shows 200 of 201 deeds.\r\n" } else { "A-{count}\r\n" }
+    )
+
+    remark = if count == 5 { "" } else { " (5 of {count})" }
+    expect ask("Lee").ends_with("  A-1, A-2, A-3, A-4, A-5{remark}\r\n")
+  })
 }
 
 test "one match gets the person's dates, grave and deeds" with scenarios {

@@ -5,10 +5,14 @@ import unicode
 import ./dates { PartialDate }
 import ./directory { Directory, Listing }
 import ./privacy
-import ./records { Person, Plot, Records }
+import ./records { Label, Person, Plot, Records }
 import ./spelling
 
 const value_column = 13
+
+// The most deeds that a person's record lists, and their row among candidates.
+const max_deeds_in_record = 200
+const max_deeds_in_row = 5
 
 const help = """
   % Send one line with a plot number, such as A-12, or a name, such as John Smith.
@@ -91,6 +95,15 @@ fn body(cemetery: Directory, query: Str) -> Text {
 }
 
 fn describe_person(cemetery: Directory, person: Person) -> Text {
+  claim result == expected_for_person(cemetery, person)
+
+  deeds = person.deeds.first_items(max_deeds_in_record)
+  person_and_grave(cemetery, person)
+    + deed_entries(cemetery, deeds)
+    + cut_short_notice(deeds.size, person.deeds.size, "deeds")
+}
+
+fn person_and_grave(cemetery: Directory, person: Person) -> Text {
   var text = person_fields("Name", person)
   if person.interment is some(interment) {
     text.add(date_field("Buried", interment.date))
@@ -99,17 +112,25 @@ fn describe_person(cemetery: Directory, person: Person) -> Text {
     text.add("% No interment is listed here.\n")
   }
 
-  for number in person.deeds {
-    text.add("\n{plot_fields("Deed to", plot_named(cemetery, number))}")
-  }
-
   text
+}
+
+fn deed_entries(cemetery: Directory, numbers: [Label]) -> Text {
+  claim result == numbers.flat_map(number => deed_entry(cemetery, number).bytes)
+
+  var text = ""
+  for number in numbers { text.add(deed_entry(cemetery, number)) }
+  text
+}
+
+fn deed_entry(cemetery: Directory, number: Str) -> Text {
+  "\n{plot_fields("Deed to", plot_named(cemetery, number))}"
 }
 
 fn list_candidates(found: Listing) -> Text {
   "% {found.total} people match. Ask again with a plot number, a fuller name or a year.\n\n"
     + candidate_table(found.shown)
-    + cut_short_notice(found, "people")
+    + cut_short_notice(found.shown.size, found.total, "people")
 }
 
 fn candidate_table(people: [Person]) -> Text {
@@ -127,8 +148,15 @@ fn candidate_row(person: Person) -> List<Text> {
     date_text(person.died),
     if person.interment is some(interment) { date_text(interment.date) } else { "-" },
     person.interment?.plot else "-",
-    if person.deeds.is_empty() { "-" } else { person.deeds.join(", ") },
+    deeds_cell(person.deeds),
   ]
+}
+
+fn deeds_cell(deeds: [Label]) -> Text {
+  if deeds.is_empty() { return "-" }
+  shown = deeds.first_items(max_deeds_in_row)
+  if shown.size == deeds.size { return shown.join(", ") }
+  "{shown.join(", ")} ({shown.size} of {deeds.size})"
 }
 
 fn plot_named(cemetery: Directory, number: Str) -> read Plot {
@@ -142,11 +170,11 @@ fn describe_plot(cemetery: Directory, plot: Plot) -> Text {
   buried = cemetery.buried_in(plot)
   if buried.total == 0 { text.add("\n% No interments are listed.\n") }
   text.add(interment_entries(buried.shown))
-  text.add(cut_short_notice(buried, "interments"))
+  text.add(cut_short_notice(buried.shown.size, buried.total, "interments"))
 
   holders = cemetery.holders_of(plot)
   text.add(holder_entries(holders.shown))
-  text.add(cut_short_notice(holders, "deed holders"))
+  text.add(cut_short_notice(holders.shown.size, holders.total, "deed holders"))
 
   "{text}\n{privacy_notice}"
 }
@@ -174,9 +202,9 @@ fn interment_entry(person: Person) -> Text {
 fn holder_entry(person: Person) -> Text { "\n{person_fields("Deed holder", person)}" }
 
 // Returns nothing if the list is whole.
-fn cut_short_notice(listing: Listing, what: Str) -> Text {
-  if listing.shown.size == listing.total { return "" }
-  "\n% This list was cut short: it shows {listing.shown.size} of {listing.total} {what}.\n"
+fn cut_short_notice(shown: Size, total: Size, what: Str) -> Text {
+  if shown == total { return "" }
+  "\n% This list was cut short: it shows {shown} of {total} {what}.\n"
 }
 
 fn plot_fields(title: Str, plot: Plot) -> Text {
@@ -214,12 +242,18 @@ spec fn expected_body(cemetery: Directory, query: Str) -> [u8] {
 // One person's record is given only if nobody else matches.
 spec fn expected_for_search(cemetery: Directory, found: [Person]) -> [u8] {
   if found.size == 0 { return no_match.bytes }
-  if found.size == 1 { return describe_person(cemetery, found[0]).bytes }
+  if found.size == 1 { return expected_for_person(cemetery, found[0]) }
   "% ".bytes
     + signed_decimal(found.size)
     + " people match. Ask again with a plot number, a fuller name or a year.\n\n".bytes
     + candidate_table(found[..min(found.size, 50)]).bytes
     + expected_notice(50, found.size, "people")
+}
+
+spec fn expected_for_person(cemetery: Directory, person: Person) -> [u8] {
+  person_and_grave(cemetery, person).bytes
+    + deed_entries(cemetery, person.deeds[..min(person.deeds.size, 200)]).bytes
+    + expected_notice(200, person.deeds.size, "deeds")
 }
 
 spec fn expected_for_plot(cemetery: Directory, plot: Plot) -> [u8] {
