@@ -50,6 +50,15 @@ test "a plot is found however its number is written" with scenarios {
   })
 }
 
+test "a half plot isn't taken for another plot" with scenarios {
+  file =
+    `{"cemetery": "Elm Hill", "plots": [{"number": "A-12½"}, {"number": "B-121-2"}], "people": []}`
+  with_records(file, () => {
+    expect ask("B-12½").contains(no_match) and ask("A-121-2").contains(no_match)
+    for number in ["A-12½", "a 12 1/2"] { expect ask(number).contains("Plot:        A-12½\r\n") }
+  })
+}
+
 test "a plot shows who is buried there and when, and its dead deed holders" with scenarios {
   with_server(() => {
     expect ask("A-12") == from_elm_hill("""
