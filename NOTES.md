@@ -23,7 +23,7 @@
 - A query that is a plot's number gets the plot, even if it could be a name and a year. `help` gets
   the instructions, even if it's someone's name.
 - In a plot's number, the breaks between numbers count, and so do leading zeros: 1-12, 11-2 and
-  1-012 are three plots.
+  1-012 are three plots. 12½ is the same plot as 12 1/2 and 12-1-2.
 - Part of a word doesn't match, apart from its initial. A hyphen separates words.
 - Apart from exact names, people are listed by year of death, or else of burial, and then in the
   file's order. Those with neither year come last.

@@ -5,16 +5,28 @@ import unicode
 // Returns the words of a text, without case or accents. An apostrophe is dropped, and any other
 // punctuation ends a word. So does a change between letters and digits.
 pub fn words(text: Str) -> List<Text> {
-  var spaced = "", was_digit = false
-  for char in text_search.fold(unicode.nfkc(text)).chars {
-    if is_apostrophe(char) or unicode.is_default_ignorable(char) { continue }
-    if char.is_digit() != was_digit { spaced.push(' ') }
-    was_digit = char.is_digit()
+  // Folding turns ½ into 1/2, so the numbers that were written are set apart before it too.
+  folded = text_search.fold(unicode.nfkc(set_numbers_apart(text)))
+  var spaced = ""
+  for char in set_numbers_apart(folded).chars {
     is_in_word = unicode.is_printable(char) and not unicode.is_punctuation_or_symbol(char)
     spaced.push_char(if is_in_word { char } else { ' ' })
   }
 
   spaced.words().map(word => copy word)
+}
+
+// Drops apostrophes and what can't be seen, and puts spaces around each run of digits.
+fn set_numbers_apart(text: Str) -> Text {
+  var spaced = "", was_digit = false
+  for char in text.chars {
+    if is_apostrophe(char) or unicode.is_default_ignorable(char) { continue }
+    if unicode.is_digit(char) != was_digit { spaced.push(' ') }
+    was_digit = unicode.is_digit(char)
+    spaced.push_char(char)
+  }
+
+  spaced
 }
 
 fn is_apostrophe(char: Char) -> Bool { char is '\'' | '`' | '‘' | '’' | 'ʻ' | 'ʼ' }
