@@ -209,6 +209,12 @@ test "a name matches by whole words and initials, in any order" with scenarios {
   })
 }
 
+test "an acute accent will do for an apostrophe" with scenarios {
+  with_server(() => {
+    expect ask("O\u{b4}Brien").contains("Mary Smith (née O'Brien)")
+  })
+}
+
 test "several matches are listed with their dates and plots" with scenarios {
   with_server(() => {
     expect ask("smith") == from_elm_hill("""
