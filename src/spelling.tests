@@ -11,3 +11,13 @@ test "only a digit can lengthen a number" {
     expect numbers_in("12{char}") == ["12"] + numbers and numbers_in("{char}12") == numbers + ["12"]
   }
 }
+
+// Unicode's apostrophes, and the marks that keyboards and romanizations put in their place.
+const apostrophes = "'`\u{b4}\u{2b9}\u{2bb}\u{2bc}\u{2bd}\u{2be}\u{2bf}\u{2c8}\u{2ca}\u{2cb}\u{384}"
+  + "\u{55a}\u{5f3}\u{1fbd}\u{2018}\u{2019}\u{201b}\u{2032}\u{2035}\u{a78b}\u{a78c}\u{ff07}\u{ff40}"
+
+test "no apostrophe changes the words of any text, wherever it is" (before: Text, after: Text) {
+  for mark in apostrophes.chars {
+    expect words("{before}{mark}{after}") == words(before + after)
+  }
+}
