@@ -29,7 +29,15 @@ fn set_numbers_apart(text: Str) -> Text {
   spaced
 }
 
-fn is_apostrophe(char: Char) -> Bool { char is '\'' | '`' | '‘' | '’' | 'ʻ' | 'ʼ' }
+// This has the marks that are typed for an apostrophe too.
+fn is_apostrophe(char: Char) -> Bool {
+  char is '\'' | '\u{2018}' | '\u{2019}' | '\u{201b}' | '\u{ff07}'  // quotation marks
+    or char is '`' | '\u{b4}' | '\u{384}' | '\u{1fbd}' | '\u{ff40}'  // accents without a letter
+    or char is '\u{2032}' | '\u{2035}'                               // primes
+    // romanizations
+    or char is '\u{2b9}' | '\u{2bb}'..='\u{2bf}' | '\u{2c8}' | '\u{2ca}' | '\u{2cb}'
+    or char is '\u{55a}' | '\u{5f3}' | '\u{a78b}' | '\u{a78c}'  // Armenian, Hebrew and the saltillo
+}
 
 // Takes a word from `words`. A number has no initial.
 pub fn initial(word: Str) -> Text? {
