@@ -215,6 +215,12 @@ test "an acute accent will do for an apostrophe" with scenarios {
   })
 }
 
+test "a Cherokee name is found in either case" with scenarios {
+  with_records(one_plot_with([buried("ᏍᏏᏉᏯ", 1843)]), () => {
+    expect ask("ꮝꮟꮙꮿ").contains("Buried:      1843")
+  })
+}
+
 test "several matches are listed with their dates and plots" with scenarios {
   with_server(() => {
     expect ask("smith") == from_elm_hill("""
