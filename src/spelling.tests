@@ -21,3 +21,11 @@ test "no apostrophe changes the words of any text, wherever it is" (before: Text
     expect words("{before}{mark}{after}") == words(before + after)
   }
 }
+
+test "no letter's case matters" {
+  for char in every_char() {
+    for other in [unicode.lower_char(char), unicode.upper_char(char)] {
+      if other != char { expect words("b{other}") == words("b{char}") }
+    }
+  }
+}
