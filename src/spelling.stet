@@ -6,7 +6,7 @@ import unicode
 // punctuation ends a word. So does a change between letters and digits.
 pub fn words(text: Str) -> List<Text> {
   // Folding turns ½ into 1/2, so the numbers that were written are set apart before it too.
-  folded = text_search.fold(unicode.nfkc(set_numbers_apart(text)))
+  folded = text_search.fold(unicode.fold_simple(unicode.nfkc(set_numbers_apart(text))))
   var spaced = ""
   for char in set_numbers_apart(folded).chars {
     is_in_word = unicode.is_printable(char) and not unicode.is_punctuation_or_symbol(char)
