@@ -111,6 +111,9 @@ fn whole_name_key(words: [Text]) -> Text {
   words.filter(word => not spelling.is_number(word)).sorted().join(" ")
 }
 
+expect whole_name_key(["lee", "ann", "1900"]) == whole_name_key(["ann", "lee"])
+expect whole_name_key(["ann", "lee"]) != whole_name_key(["annlee"])
+
 pub fn Directory.plot(self, number: Str) -> read Plot? {
   claim result == @plots.get(spelling.plot_key(number))
   claim if result is some(plot) { spelling.plot_key(plot.number) == spelling.plot_key(number) }

@@ -244,6 +244,15 @@ test "a living holder can't be searched for, and isn't counted" with scenarios {
   })
 }
 
+test "a query isn't logged, whether or not it's answered" with scenarios {
+  with_server(() => {
+    since = checkpoint()
+    for query in ["Priya", "Smith", "Priya ".repeat(100)] { _ = ask(query) }
+    _ = write_bytes("slow", "Priya", 11s)
+    for word in ["Priya", "priya", "Smith", "smith"] { expect not since.was_logged(word) }
+  })
+}
+
 fn buried(name: Str, year: Int) -> Text {
   interment = json.object().put("plot", "A-1").put("date", "{year}")
   json.object().put("name", name).object("interment", interment).finish()

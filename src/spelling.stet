@@ -58,4 +58,4 @@ expect words("*?\u{1b}\u{0}").is_empty()
 expect initial("john") == "j" and initial("王伟") == "王" and initial("12") is none
 
 expect plot_key(each("A-12", "a12", " A / 12 ", "Ａ１２")) == "a-12"
-expect plot_key("1-12") != plot_key("11-2")
+expect plot_key("1-12") != plot_key(each("11-2", "12-1", "1-012"))
