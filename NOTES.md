@@ -8,6 +8,15 @@
   just as one with no holder does.
 - **Should a dead holder's address be shown?** It's often a living relative's too, so the file has
   no place for contact details.
+- **Does the cemetery's system fill in unknown dates?** A death on 1900-01-01 counts as a death
+  unless the entry has a later birth, so that filler could expose a living holder. The alternative
+  is to doubt that date always, which would hide anyone who really died on it.
+- **Should a buried person with a doubtful date be hidden?** Here they are, even with no deed, so a
+  mistyped birth can make a plot say that no interments are listed. SPEC.md only hides deed holders.
+- **Should a name be narrowed by a plot or a full date?** Here only a year narrows it, so
+  `John Smith A-12` and `John Smith 1980-03-02` get no match, though the candidates show both.
+- **Should a plot that doesn't exist be searched for as a name?** Here it is, so `A-1944` finds
+  anyone with the initial A and a date in 1944. The alternative is to say that there's no such plot.
 
 ## Rules that must always hold
 1. Nobody can learn anything about a living deed holder, not even from a count or a failed search.
@@ -35,6 +44,6 @@
   the part of its answer that it hadn't received.
 - When every slot is taken, a client that hasn't finished its line may be cut off before its time is
   up, to make room for a new one.
-- A search whose every word is shared by over 5,000 people waits in line with other such searches,
-  and addresses take turns. After 30 seconds in line, it's told that the server is busy.
+- A search is broad if over 5,000 people have each of its words. It waits in line with other broad
+  ones, and addresses take turns. After 30 seconds in line, it's told that the server is busy.
 - Queries aren't logged.

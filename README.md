@@ -46,14 +46,18 @@ change. If the file has a mistake, the server says where, and exits with 2.
 
 Each person has one entry, with an interment, deeds or both. An interment is a burial that has taken
 place, and not a reservation. Put a former name in `name`, so that it's found too. A text may have
-200 bytes. A date is `"1980"`, `"1980-03"` or `"1980-03-02"`. Leave out one that isn't known.
+200 bytes. A date is `"1980"`, `"1980-03"` or `"1980-03-02"`. Leave out one that isn't known,
+since a filler such as 1900-01-01 is taken for a date.
+
+Texts are shown as they're written. So keep living people out of a plot's `location`, and give joint
+deed holders an entry each.
 
 A person is **recorded as dead** by `died`, by an `interment`, or by `"dead": true`. But they're
 treated as living if the entry also has `"dead": false`, or a death or burial that's in the future
 or before their birth. The server logs the positions of such entries as it starts.
 
 With a million people, it starts in about 6 seconds and uses under 1 GB, and the slowest search
-that was tried took 30 ms.
+that was tried took about 0.1 seconds.
 
 ## What's proved
 The proofs cover the calls that return, so they don't rule out a panic. They take the splitting of a
@@ -66,7 +70,8 @@ the rules in NOTES.md.
   start.
 - **The dead are found (2).** Each is among the matches for their own name, and among the people of
   their grave's plot and of each plot that they held. Every plot is found by its number. A list may
-  still be cut before it reaches them.
+  still be cut before it reaches them, and a name isn't searched for if it's `help` or a plot's
+  number.
 - **Lists have the right people, in order (2, 3).** A search finds exactly the published people who
   have all of its terms, and a plot exactly those who are buried there or held it. No entry of the
   file is in a list twice. They're ordered by year of death, or else of burial, with the undated
@@ -79,7 +84,7 @@ the rules in NOTES.md.
   in a candidate's row is only tested.
 - **One line gets one answer (6).** A connection's handler reads at most one line, and sends nothing
   but the answer to that line, at most once. It has sent it unless it fails, as it does when the
-  client is cut off or leaves.
+  client is cut off or leaves, or a broad search gets no turn.
 - **A file is used whole or not at all (7).** Once its JSON is decoded, it's accepted exactly if its
   plots have different numbers with a digit, and every person has a name with a word, a plot, no
   unknown plot and no repeated deed. Visitors are answered only from a file that was accepted.
@@ -91,14 +96,18 @@ which ends just that connection.
 
 ## What's only tested
 - Decoding the JSON and its dates, including refusing a file that's cut off.
-- How a name, a query or a plot's number is split into words and initials.
+- How a name, a query or a plot's number is split into words and initials. Every letter is tried in
+  both cases, and every symbol beside a number.
 - The layout of one person's record, row or entry, including that it has their own dates and plot,
   and that an answer is plain text. Answers are compared with a plain model, on generated cemeteries
   and on one whose lists are cut.
+- That an answer has at most 128 KB, which is tried with the longest texts and lists of 1,000.
 - All of rule 5, and the errors that are sent when a client is cut off. On real sockets, an answer
   has to come within half a second behind a burst of 3,000 slow clients, when slow clients have
-  every slot, and beside 200 that trickle at a server with 300,000 people.
-- That the connection closes, and that the log doesn't name a living person.
+  every slot, even ones that keep sending after their line, and beside 200 that trickle at a
+  server with 300,000 people.
+- That a plot or a narrow search is answered as quickly behind 100 searches that match everyone.
+- That the connection closes, and that the log has neither a query nor a living person's name.
 
-Nothing checks how long an answer takes behind a flood of whole queries. They share one core, so 500
-searches that each matched 300,000 people took about 10 seconds in all.
+That addresses take turns at broad searches was only measured by hand. Behind 500 that each matched
+300,000 people, another took 40 ms from a different address, and 3.4 seconds from the same one.
