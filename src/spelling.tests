@@ -1,5 +1,4 @@
-// These tests try every character, since a generated text seldom has a rare one.
-
+// A generated text seldom has a rare character. Past these, Unicode has no case, digit or symbol.
 fn every_char() -> List<Char> { List.filled_by(0x20000, code => Char.of(u32(code)) else ' ') }
 
 fn numbers_in(text: Str) -> List<Text> { words(text).filter(word => is_number(word)) }

@@ -53,6 +53,7 @@ pub fn handle_connection(edit connection: listener.Connection, cemetery: Directo
 // hold memory at once. Addresses take turns. Returns none if the wait is too long, or is canceled.
 fn answer_in_turn(cemetery: Directory, line: [u8]) -> Text? {
   claim if result is some(answer) { answer == reply.answer(cemetery, line) }
+  claim if result is none { reply.is_broad_search(cemetery, line) }
 
   if not reply.is_broad_search(cemetery, line) { return reply.answer(cemetery, line) }
   try slots.run_when_free("broad searches", () => cores.count(), max_wait_for_turn, () => {
