@@ -107,6 +107,39 @@ test "a doubtful death is hidden, and logged without the name" with scenarios {
   })
 }
 
+// The sample, with a plot whose number is a year, and people[0] to people[6] put before its own.
+fn with_odd_entries(scenario: fn()) {
+  people = """
+    \{"name": "Ruth Vale", "born": "1958-04-09", "died": "1970-01-01", "deeds": ["B-7"]},
+    \{"name": "Owen Vale", "died": "1900-01-01", "deeds": ["B-7"]},
+    \{"name": "Ida Vale", "died": "1900-01-01", "dead": true, "deeds": ["B-7"]},
+    \{"name": "Baby Jones", "born": "1950-03-02", "died": "1950-03-01",
+     "interment": \{"plot": "C-1", "date": "1950-03-04"}},
+    \{"name": "Ann Jones", "born": "1958", "interment": \{"plot": "C-1", "date": "1900-01-01"}},
+    \{"name": "Tom Jones", "born": "1960", "died": "1906", "deeds": ["C-1"]},
+    \{"name": "Edna Smith", "died": "1999", "interment": \{"plot": "1980"}},
+    """
+  file = sample
+    .replace(`"plots": [`, `"plots": [{"number": "1980"},`)
+    .replace(`"people": [`, `"people": [` + people)
+  with_records(file, scenario)
+}
+
+test "a filler for a date of death doesn't expose a holder" with scenarios {
+  with_odd_entries(() => {
+    since = checkpoint()
+    start([])
+    for name in ["Ruth Vale", "Owen Vale"] { expect ask(name) == from_elm_hill(no_match) }
+    expect ask("Vale").contains("Name:        Ida Vale\r\n")
+
+    plot = ask("B-7")
+    expect plot.count("Deed holder:") == 1 and plot.contains("Deed holder: Ida Vale\r\n")
+
+    for at in [0, 1] { expect since.was_logged("people[{at}] is treated as living") }
+    for text in ["people[2]", "Ruth", "Owen", "Vale"] { expect not since.was_logged(text) }
+  })
+}
+
 // A scene's clock begins just after 09:00 UTC on 2027-03-01.
 test "a death or a burial counts from the first start on its day, in UTC" with scenarios {
   event = each(`"died": "DAY"`, `"interment": {"plot": "A-1", "date": "DAY"}`)
