@@ -16,8 +16,16 @@ pub type PublicRecords {
 pub spec fn may_be_alive(person: Person) -> Bool {
   match person.dead {
     some(is_dead) => not is_dead
-    none => person.died is none and person.interment is none
+    none => (person.died is none or means_none(person.died)) and person.interment is none
   }
+}
+
+spec fn means_none(event: PartialDate?) -> Bool {
+  event is some(:day(day))
+    and (day.year, day.month, day.day) is (1753, 1, 1)
+      | (1899, 12, 30)
+      | (1900, 1, 1)
+      | (1970, 1, 1)
 }
 
 // README.md's rule for who is recorded as dead. Everyone else is treated as living.
@@ -48,6 +56,9 @@ pub type Standing = living | dead | doubtful
 pub fn standing(person: Person, today: time.Date) -> Standing {
   claim (result is :dead) == is_recorded_dead(person, today)
   claim if may_be_alive(person) { result is not :dead }
+
+  // Whoever is hidden despite a sign of death, even a filler, is brought to the cemetery's notice.
+  claim if person.died is not none or person.interment is not none { result is not :living }
 
   // A date of death in a year that's still to come doesn't expose anyone.
   claim if person.died is some(date) and date.year_number() > today.year { result is not :dead }

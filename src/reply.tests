@@ -17,8 +17,12 @@ table When   | written: Str | first: Int | last: Int {
   today      | "2027-01-06" | 2027_01_06 | 2027_01_06
   tomorrow   | "2027-01-07" | 2027_01_07 | 2027_01_07
   next_month | "2027-02"    | 2027_02_01 | 2027_02_28
-  filler     | "9999-12-31" | 9999_12_31 | 9999_12_31
+  last_day   | "9999-12-31" | 9999_12_31 | 9999_12_31
+  none_1900  | "1900-01-01" | 1900_01_01 | 1900_01_01
+  none_1970  | "1970-01-01" | 1970_01_01 | 1970_01_01
 }
+
+fn is_filler(date: When?) -> Bool { date is some(:none_1900 | :none_1970) }
 
 fn When.year(self) -> Int { @first / 10_000 }
 
@@ -47,7 +51,7 @@ fn Entry.is_dead(self) -> Bool {
     if date.first > When.today.first or date.last < (@born?.first else 0) { return false }
   }
 
-  @dead == true or @died is not none or @grave is not none
+  @dead == true or (@died is not none and not is_filler(@died)) or @grave is not none
 }
 
 fn Entry.matches(self, term: Term) -> Bool {
@@ -66,7 +70,7 @@ fn Entry.is_named(self, terms: [Term]) -> Bool {
 // Those who are recorded as dead, by year and then in the file's order.
 fn listed(entries: [Entry]) -> List<Entry> {
   var result = List<Entry>()
-  for year in [some(1900), 1901, 1902, 2027, none] {
+  for year in [some(1900), 1901, 1902, 1970, 2027, none] {
     for entry in entries {
       if entry.is_dead() and (entry.died else entry.grave?.date)?.year() == year {
         result.push(entry)
