@@ -1,25 +1,14 @@
 # Notes
 
 ## Open questions
-- **What records a person as dead?** SPEC.md doesn't say. Here it's a date of death, an interment,
-  or `"dead": true`, in that person's own entry. Great age doesn't count, and nor does sharing a name
-  with someone who is buried. If the entry casts doubt on itself, the person is treated as living.
-- **May a visitor learn that a plot has a living deed holder?** Here they may not. Such a plot reads
-  just as one with no holder does.
-- **Should a dead holder's address be shown?** It's often a living relative's too, so the file has
-  no place for contact details.
-- **Does the cemetery's system fill in unknown dates?** A death on 1900-01-01 counts as a death
-  unless the entry has a later birth, so that filler could expose a living holder. The alternative
-  is to doubt that date always, which would hide anyone who really died on it.
 - **Should a buried person with a doubtful date be hidden?** Here they are, even with no deed, so a
   mistyped birth can make a plot say that no interments are listed. SPEC.md only hides deed holders.
 - **Should a name be narrowed by a plot or a full date?** Here only a year narrows it, so
   `John Smith A-12` and `John Smith 1980-03-02` get no match, though the candidates show both.
-- **Should a plot that doesn't exist be searched for as a name?** Here it is, so `A-1944` finds
-  anyone with the initial A and a date in 1944. The alternative is to say that there's no such plot.
 
 ## Rules that must always hold
-1. Nobody can learn anything about a living deed holder, not even from a count or a failed search.
+1. Nobody can learn anything about a living deed holder, not even from a count or a failed search,
+   and even if their entry has a filler for a death.
 2. If my relative is recorded as dead, asking for their name or their plot finds them, and gives
    their own dates and plot.
 3. When several people match, I get the candidates, and the server never picks one for me.
@@ -29,6 +18,14 @@
 7. A damaged file is refused whole, so no answer comes from part of one.
 
 ## Other rules
+- Only a person's own entry records their death. Great age doesn't count, and nor does sharing a
+  name with someone who is buried.
+- A filler is shown, ordered and searched for as any date is, if its entry is shown at all.
+- A plot with a living deed holder reads just as one with no holder does.
+- There are no contact details, in the file or in an answer, since a dead holder's address is often
+  a living relative's too.
+- A plot that doesn't exist is searched for as a name, so `A-1944` finds anyone with the initial A
+  and a date in 1944.
 - A query that is a plot's number gets the plot, even if it could be a name and a year. `help` gets
   the instructions, even if it's someone's name.
 - In a plot's number, the breaks between numbers count, and so do leading zeros: 1-12, 11-2 and

@@ -46,8 +46,7 @@ change. If the file has a mistake, the server says where, and exits with 2.
 
 Each person has one entry, with an interment, deeds or both. An interment is a burial that has taken
 place, and not a reservation. Put a former name in `name`, so that it's found too. A text may have
-200 bytes. A date is `"1980"`, `"1980-03"` or `"1980-03-02"`. Leave out one that isn't known,
-since a filler such as 1900-01-01 is taken for a date.
+200 bytes. A date is `"1980"`, `"1980-03"` or `"1980-03-02"`. Leave out one that isn't known.
 
 Texts are shown as they're written. So keep living people out of a plot's `location`, and give joint
 deed holders an entry each.
@@ -55,6 +54,11 @@ deed holders an entry each.
 A person is **recorded as dead** by `died`, by an `interment`, or by `"dead": true`. But they're
 treated as living if the entry also has `"dead": false`, or a death or burial that's in the future
 or before their birth. The server logs the positions of such entries as it starts.
+
+Office systems write a **filler** for "none": 1753-01-01, 1899-12-30, 1900-01-01 or 1970-01-01. No
+others are recognized, so any other past date is taken for a real one. A `died` that's a filler
+doesn't record a death by itself, so the person is treated as living, and their position is logged.
+To record a true death on one of those days, add `"dead": true` or the interment.
 
 With a million people, it starts in about 6 seconds and uses under 1 GB, and the slowest search
 that was tried took about 0.1 seconds.

@@ -77,13 +77,23 @@ pub fn standing(person: Person, today: time.Date) -> Standing {
   has_sign_of_death = person.dead == true or person.died is not none or person.interment is not none
   if not has_sign_of_death { return :living }
 
+  has_only_filler = is_filler(person.died) and person.dead != true and person.interment is none
   is_contradicted = person.dead == false
     or is_impossible(person.died, person.born, today)
     or is_impossible(person.interment?.date, person.born, today)
-  if is_contradicted { :doubtful } else { :dead }
+  if has_only_filler or is_contradicted { :doubtful } else { :dead }
 }
 
-// Databases often fill in a living person's date of death with 9999-12-31 or 1900-01-01.
+// Office systems write these days for "none".
+const fillers: List<time.Date> = [
+  time.Date { year: 1753, month: 1, day: 1 },
+  time.Date { year: 1899, month: 12, day: 30 },
+  time.Date { year: 1900, month: 1, day: 1 },
+  time.Date { year: 1970, month: 1, day: 1 },
+]
+
+fn is_filler(event: PartialDate?) -> Bool { event is some(:day(day)) and fillers.has(day) }
+
 fn is_impossible(event: PartialDate?, born: PartialDate?, today: time.Date) -> Bool {
   date = event else return false
   PartialDate.day(today).is_surely_before(date)

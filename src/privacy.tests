@@ -1,10 +1,12 @@
 import json
 
-// The standing on 2027-01-06 of a deed holder who was born in 1950.
-fn standing_with(fields: Str) -> Standing {
-  person = json.decode<Person>(`{"name": "Ann", "born": "1950", ` + fields + "}")
+fn standing_of(fields: Str) -> Standing {
+  person = json.decode<Person>(`{"name": "Ann", ` + fields + "}")
   standing(person, time.Date { year: 2027, month: 1, day: 6 })
 }
+
+// The standing on 2027-01-06 of a deed holder who was born in 1950.
+fn standing_with(fields: Str) -> Standing { standing_of(`"born": "1950", ` + fields) }
 
 expect standing_with(`"deeds": ["A-1"]`) == :living
 expect standing_with(`"dead": false`) == :living
@@ -21,3 +23,16 @@ expect standing_with(`"dead": false, "interment": {"plot": "A-1"}`) == :doubtful
 
 expect standing_with(`"interment": {"plot": "A-1", "date": "` + each("1949", "2027-02") + `"}`)
   == :doubtful
+
+test "a filler records a death only beside an interment or a word that they're dead" {
+  died = `"deeds": ["A-1"], "died": "`
+    + each("1753-01-01", "1899-12-30", "1900-01-01", "1970-01-01")
+    + `"`
+  expect standing_of(died + each("", `, "born": "1700"`)) == :doubtful
+  expect standing_of(died + each(`, "dead": true`, `, "interment": {"plot": "A-1"}`)) == :dead
+}
+
+test "no other date is a filler" {
+  died = each("1753-01-02", "1899-12-31", "1900", "1900-01", "1904-01-01", "1969-12-31", "1970")
+  expect standing_of(`"deeds": ["A-1"], "died": "` + died + `"`) == :dead
+}
