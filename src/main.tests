@@ -140,6 +140,31 @@ test "a filler for a date of death doesn't expose a holder" with scenarios {
   })
 }
 
+test "a slip in a date hides a deed holder, but not a grave" with scenarios {
+  with_odd_entries(() => {
+    since = checkpoint()
+    start([])
+    expect ask("Jones") == from_elm_hill("""
+      Name:        Baby Jones
+      Born:        1950-03-02
+      Died:        1950-03-01
+      Buried:      1950-03-04
+      Plot:        C-1
+      """)
+    for name in ["Ann Jones", "Tom Jones"] { expect ask(name) == from_elm_hill(no_match) }
+
+    plot = ask("C-1")
+    expect plot.count("Interment:") == 1 and plot.contains("Interment:   Baby Jones\r\n")
+    expect plot.count("Deed holder:") == 1 and plot.contains("Deed holder: Zoë Müller\r\n")
+
+    expect since.was_logged("people[3] needs to be corrected")
+    for at in [4, 5] { expect since.was_logged("people[{at}] is treated as living") }
+    for text in ["people[3] is treated", "people[4] needs", "people[6]", "Baby", "Jones"] {
+      expect not since.was_logged(text)
+    }
+  })
+}
+
 // A scene's clock begins just after 09:00 UTC on 2027-03-01.
 test "a death or a burial counts from the first start on its day, in UTC" with scenarios {
   event = each(`"died": "DAY"`, `"interment": {"plot": "A-1", "date": "DAY"}`)
