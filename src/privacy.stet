@@ -37,8 +37,12 @@ pub spec fn is_recorded_dead(person: Person, today: time.Date) -> Bool {
 
 spec fn is_believable(event: PartialDate?, person: Person, today: time.Date) -> Bool {
   date = event else return true
-  if person.born is some(birth) and dates.precedes(date, birth) { return false }
-  not dates.precedes(:day(today), date)
+  if dates.precedes(:day(today), date) { return false }
+  if person.born is some(birth) and dates.precedes(date, birth) {
+    return person.deeds.size == 0 and not means_none(event)
+  }
+
+  true
 }
 
 pub fn publish(all: Records, today: time.Date) -> PublicRecords {
@@ -74,6 +78,15 @@ pub fn standing(person: Person, today: time.Date) -> Standing {
     result is :dead
   }
 
+  // No mistake in a birth can hide the grave of someone who held no deed.
+  claim if person.interment is some(interment)
+      and person.deeds.size == 0
+      and person.dead != false
+      and is_plainly_past(person.died, today)
+      and is_plainly_past(interment.date, today) {
+    result is :dead
+  }
+
   has_sign_of_death = person.dead == true or person.died is not none or person.interment is not none
   if not has_sign_of_death { return :living }
 
@@ -103,4 +116,9 @@ fn is_impossible(event: PartialDate?, born: PartialDate?, today: time.Date) -> B
 spec fn is_in_lifetime(event: PartialDate?, person: Person, today: time.Date) -> Bool {
   date = event else return true
   date.year_number() < today.year and (person.born?.year_number() else 0) < date.year_number()
+}
+
+spec fn is_plainly_past(event: PartialDate?, today: time.Date) -> Bool {
+  date = event else return true
+  date.year_number() < today.year and not means_none(event)
 }

@@ -37,18 +37,30 @@ type Entry {
   died: When?,
   dead: Bool?,
   grave: Grave?,
-  deed: PlotNumber,
+  deed: PlotNumber?,
 }
 
 type Term = word(Word) | initial(Word) | year(When)
 
 fn Entry.name(self) -> Text { "{@first_name.name} {@surname.name}" }
 
+// A file has nobody without a plot, so whoever has no grave is given a deed.
+fn Entry.held(self) -> PlotNumber? {
+  if @grave is none { some(@deed else 1) } else { @deed }
+}
+
+fn Entry.deeds(self) -> List<records.Label> {
+  if @held() is some(number) { ["A-{number}"] } else { [] }
+}
+
 fn Entry.is_dead(self) -> Bool {
   if @dead == false { return false }
   for event in [@died, @grave?.date] {
     date = event else continue
-    if date.first > When.today.first or date.last < (@born?.first else 0) { return false }
+    if date.first > When.today.first { return false }
+    if date.last < (@born?.first else 0) and (@held() is not none or is_filler(date)) {
+      return false
+    }
   }
 
   @dead == true or (@died is not none and not is_filler(@died)) or @grave is not none
@@ -91,7 +103,7 @@ fn Entry.as_person(self) -> Person {
       plot: "a{grave.plot}",
       date: grave.date?.date(),
     }),
-    deeds: ["A-{@deed}"],
+    deeds: @deeds(),
   }
 }
 
@@ -128,7 +140,7 @@ fn Entry.burial(self) -> Text { "Buried: {written(@grave?.date)}\n" }
 
 fn Entry.row(self) -> Text {
   burial = if @grave is some(grave) { "{written(grave.date)} a{grave.plot}" } else { "- -" }
-  "{@name()} {written(@born)} {written(@died)} {burial} A-{@deed}"
+  "{@name()} {written(@born)} {written(@died)} {burial} {@deeds().first() else "-"}"
 }
 
 fn check_search(entries: [Entry], terms: [Term]) {
@@ -137,9 +149,14 @@ fn check_search(entries: [Entry], terms: [Term]) {
   match found {
     [] => expect text.contains("% No match.")
     [entry] => {
-      expect text.contains(entry.block("Name")) and text.ends_with("Deed to: A-{entry.deed}")
-      expect text.contains("{entry.burial()}Plot: A-{entry.grave?.plot else 0}\n")
-        == (entry.grave is not none)
+      grave = if entry.grave is some(known) {
+        "{entry.burial()}Plot: A-{known.plot}"
+      } else {
+        "% No interment is listed here."
+      }
+
+      deeds = entry.deeds().map(number => "\n\nDeed to: {number}").join("")
+      expect text == "% Elm Hill\n\n{entry.block("Name")}{grave}{deeds}"
     }
     else => {
       ranked = found.filter(entry => entry.is_named(terms))
@@ -153,7 +170,7 @@ fn check_search(entries: [Entry], terms: [Term]) {
 
 fn check_plot(entries: [Entry], number: PlotNumber) {
   buried = listed(entries).filter(entry => entry.grave?.plot == number)
-  holders = listed(entries).filter(entry => entry.deed == number)
+  holders = listed(entries).filter(entry => entry.held() == number)
   var expected = "% Elm Hill\n\nPlot: A-{number}\n"
   if buried.is_empty() { expected.add("\n% No interments are listed.\n") }
   for entry in buried.first_items(200) {
