@@ -1,8 +1,11 @@
 # Notes
 
 ## Open questions
-- **Should a buried person with a doubtful date be hidden?** Here they are, even with no deed, so a
-  mistyped birth can make a plot say that no interments are listed. SPEC.md only hides deed holders.
+- **Does a birth in the future hide someone?** Here only a future death or burial does. A birth
+  that's mistyped as 2950 is a slip like any other, so it hides only a deed holder.
+- **Can an interment be a filler too?** Here any interment records a death, even one that's dated
+  1900-01-01 beside a `died` of 1900-01-01, unless the entry has a later birth. If the office's
+  system writes interments for graves that are only reserved, that would expose a living holder.
 - **Should a name be narrowed by a plot or a full date?** Here only a year narrows it, so
   `John Smith A-12` and `John Smith 1980-03-02` get no match, though the candidates show both.
 

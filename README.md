@@ -52,8 +52,10 @@ Texts are shown as they're written. So keep living people out of a plot's `locat
 deed holders an entry each.
 
 A person is **recorded as dead** by `died`, by an `interment`, or by `"dead": true`. But they're
-treated as living if the entry also has `"dead": false`, or a death or burial that's in the future
-or before their birth. The server logs the positions of such entries as it starts.
+treated as living if the entry also has `"dead": false`, or a death or burial that's in the future.
+A death or burial before their birth has that effect too, if they hold a deed or that date is a
+filler. Otherwise they're shown with their dates as written. As it starts, the server logs the
+positions of all these entries, and says which are treated as living and which only need correcting.
 
 Office systems write a **filler** for "none": 1753-01-01, 1899-12-30, 1900-01-01 or 1970-01-01. No
 others are recognized, so any other past date is taken for a real one. A `died` that's a filler

@@ -47,6 +47,8 @@ fn load(file: cli.File) -> Directory {
   for at, person in all.people {
     if privacy.standing(person, today) is :doubtful {
       Log.line("people[{at}] is treated as living, since its record of death is in doubt")
+    } else if privacy.has_dates_out_of_order(person) {
+      Log.line("people[{at}] needs to be corrected, since its death or burial is before its birth")
     }
   }
 

@@ -165,6 +165,15 @@ test "a slip in a date hides a deed holder, but not a grave" with scenarios {
   })
 }
 
+test "a burial before the birth is logged as an entry to correct" with scenarios {
+  ann = `{"name": "Ann Lee", "born": "1950", "interment": {"plot": "A-1", "date": "1905"}}`
+  with_records(one_plot_with([ann]), () => {
+    since = checkpoint()
+    start([])
+    expect since.was_logged("people[0] needs to be corrected") and not since.was_logged("living")
+  })
+}
+
 // A scene's clock begins just after 09:00 UTC on 2027-03-01.
 test "a death or a burial counts from the first start on its day, in UTC" with scenarios {
   event = each(`"died": "DAY"`, `"interment": {"plot": "A-1", "date": "DAY"}`)

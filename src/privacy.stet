@@ -92,8 +92,8 @@ pub fn standing(person: Person, today: time.Date) -> Standing {
 
   has_only_filler = is_filler(person.died) and person.dead != true and person.interment is none
   is_contradicted = person.dead == false
-    or is_impossible(person.died, person.born, today)
-    or is_impossible(person.interment?.date, person.born, today)
+    or casts_doubt(person.died, person, today)
+    or casts_doubt(person.interment?.date, person, today)
   if has_only_filler or is_contradicted { :doubtful } else { :dead }
 }
 
@@ -107,10 +107,19 @@ const fillers: List<time.Date> = [
 
 fn is_filler(event: PartialDate?) -> Bool { event is some(:day(day)) and fillers.has(day) }
 
-fn is_impossible(event: PartialDate?, born: PartialDate?, today: time.Date) -> Bool {
+// A date before the birth may be only a slip, which is no reason to hide someone who held no deed.
+fn casts_doubt(event: PartialDate?, person: Person, today: time.Date) -> Bool {
   date = event else return false
   PartialDate.day(today).is_surely_before(date)
-    or (born is some(birth) and date.is_surely_before(birth))
+    or (is_before_birth(event, person) and (not person.deeds.is_empty() or is_filler(event)))
+}
+
+pub fn has_dates_out_of_order(person: Person) -> Bool {
+  is_before_birth(person.died, person) or is_before_birth(person.interment?.date, person)
+}
+
+fn is_before_birth(event: PartialDate?, person: Person) -> Bool {
+  event is some(date) and person.born is some(birth) and date.is_surely_before(birth)
 }
 
 spec fn is_in_lifetime(event: PartialDate?, person: Person, today: time.Date) -> Bool {

@@ -6,9 +6,11 @@ fn standing_of(fields: Str) -> Standing {
 }
 
 // The standing on 2027-01-06 of a deed holder who was born in 1950.
-fn standing_with(fields: Str) -> Standing { standing_of(`"born": "1950", ` + fields) }
+fn standing_with(fields: Str) -> Standing {
+  standing_of(`"born": "1950", "deeds": ["A-1"], ` + fields)
+}
 
-expect standing_with(`"deeds": ["A-1"]`) == :living
+expect standing_of(`"born": "1950", "deeds": ["A-1"]`) == :living
 expect standing_with(`"dead": false`) == :living
 expect standing_with(`"dead": null, "died": null, "interment": null`) == :living
 
@@ -35,4 +37,18 @@ test "a filler records a death only beside an interment or a word that they're d
 test "no other date is a filler" {
   died = each("1753-01-02", "1899-12-31", "1900", "1900-01", "1904-01-01", "1969-12-31", "1970")
   expect standing_of(`"deeds": ["A-1"], "died": "` + died + `"`) == :dead
+}
+
+test "without a deed, a date before the birth hides someone only if it's a filler" {
+  event = each(
+    `"died": "DAY", "interment": {"plot": "A-1"}`,
+    `"interment": {"plot": "A-1", "date": "DAY"}`,
+  )
+  entry = `"born": "1975", ` + event
+  slip = entry.replace("DAY", "1957-03-01")
+  expect standing_of(slip) == :dead
+  expect standing_of(slip + each(`, "deeds": ["A-1"]`, `, "dead": false`)) == :doubtful
+  for day in ["1753-01-01", "1899-12-30", "1900-01-01", "1970-01-01", "2027-01-07"] {
+    expect standing_of(entry.replace("DAY", day)) == :doubtful
+  }
 }
