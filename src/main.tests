@@ -301,6 +301,21 @@ test "several matches are listed with their dates and plots" with scenarios {
   })
 }
 
+test "a search is narrowed by a month or a day" with scenarios {
+  with_odd_entries(() => {
+    john = ask("John Smith 1901")
+    expect john.contains("Name:        John Smith\r\n") and john.contains("Plot:        A-12\r\n")
+    for query in ["John Smith 1980-03-02", "1980-03, Smith", "smith 1901-07-14", "j,1980-03,s"] {
+      expect ask(query) == john
+    }
+
+    expect ask("Smith 1944-06-01").contains("Name:        John Albert Smith\r\n")
+    for query in ["John Smith 1980-03-03", "Müller 1980-03", "Smith 1980-3", "Smith/1980-03"] {
+      expect ask(query) == from_elm_hill(no_match)
+    }
+  })
+}
+
 test "a living holder can't be searched for, and isn't counted" with scenarios {
   with_server(() => {
     for query in ["Priya Raman", "p", "1971", "John Smith 1958"] {
