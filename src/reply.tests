@@ -40,7 +40,7 @@ type Entry {
   deed: PlotNumber?,
 }
 
-type Term = word(Word) | initial(Word) | year(When)
+type Term = word(Word) | initial(Word) | year(When) | date(When)
 
 fn Entry.name(self) -> Text { "{@first_name.name} {@surname.name}" }
 
@@ -71,11 +71,14 @@ fn Entry.matches(self, term: Term) -> Bool {
     :word(word) => @first_name == word or @surname == word
     :initial(word) => @first_name.name[0] == word.name[0] or @surname.name[0] == word.name[0]
     :year(wanted) => [@born, @died, @grave?.date].any(date => date?.year() == wanted.year())
+    :date(wanted) => [@born, @died, @grave?.date].any(date => {
+      date is some(known) and known.first <= wanted.last and wanted.first <= known.last
+    })
   }
 }
 
 fn Entry.is_named(self, terms: [Term]) -> Bool {
-  words = terms.filter(term => term is not :year(_))
+  words = terms.filter(term => term is :word(_) | :initial(_))
   words == [:word(@first_name), :word(@surname)] or words == [:word(@surname), :word(@first_name)]
 }
 
@@ -112,6 +115,7 @@ fn Term.typed(self) -> Text {
     :word(word) => word.name.upper_ascii()
     :initial(word) => "{word.name[..1]}."
     :year(date) => "{date.year()}"
+    :date(date) => date.written
   }
 }
 
@@ -190,8 +194,13 @@ fn notice(limit: Int, total: Int, what: Str) -> Text {
   "\n% This list was cut short: it shows {limit} of {total} {what}.\n"
 }
 
-test "a search answers as the model does" (entries: List<Entry>, first: Term, second: Term?) {
-  check_search(entries, if second is some(term) { [first, term] } else { [first] })
+test "a search answers as the model does" (
+  entries: List<Entry>,
+  first: Term,
+  second: Term?,
+  third: Term?,
+) {
+  check_search(entries, [some(first), second, third].filter_map(term => term))
 }
 
 test "a plot lists whom the model does" (entries: List<Entry>, number: PlotNumber) {
@@ -217,6 +226,7 @@ test "a cut list leaves out whom the model does" {
   check_search(entries, [:word(:lee)])
   check_search(entries, [:word(:ann), :word(:ann)])
   check_search(entries, [:word(:li), :word(:amy), :year(:year_1901)])
+  check_search(entries, [:word(:li), :date(:day_1901), :word(:li)])
 }
 
 // Unlike the proof, this covers the reading of the file.
@@ -257,6 +267,37 @@ test "any name and any plot number can be asked for as they're written" (
     expect text.contains("{name}\r\nBorn:        unknown\r\nDied:        1901-07-14\r\n")
     expect text.contains("Plot:        {number}\r\n") and is_plain_text(text)
   }
+}
+
+// Texts that could be taken for another part of a query.
+type Tricky = any(Label) | date(When) | number(PlotNumber) | initial(Word)
+
+fn label_of(parts: [Tricky], last: Str) -> Label {
+  texts = parts.first_items(3).map(part => match part {
+    :any(text) => copy text.first_bytes(60)
+    :date(date) => copy date.written
+    :number(number) => "0{number}"
+    :initial(word) => copy word.name[..1]
+  })
+
+  Label.of((texts + [copy last]).join(" ")) else panic("that's a label")
+}
+
+test "a candidate is found again by their name and any date in their row" (
+  name_parts: List<Tricky>,
+  born: When,
+  died: When,
+  buried: When,
+) {
+  name = label_of(name_parts, "Lee")
+  interment = records.Interment { plot: "A-1", date: buried.date() }
+  person = Person { name, born: born.date(), died: died.date(), dead: none, interment }
+  plots = [Plot { number: "A-1", location: none }]
+  all = Records { cemetery: "Elm Hill", plots, people: [person] }
+  cemetery = Directory.new(privacy.publish(all, time.Date { year: 9999, month: 12, day: 31 }))
+
+  record = answer(cemetery, "Lee")
+  for date in [born, died, buried] { expect answer(cemetery, "{name} {date.written}") == record }
 }
 
 fn is_plain_text(text: Str) -> Bool {
