@@ -6,8 +6,8 @@
 - **Can an interment be a filler too?** Here any interment records a death, even one that's dated
   1900-01-01 beside a `died` of 1900-01-01, unless the entry has a later birth. If the office's
   system writes interments for graves that are only reserved, that would expose a living holder.
-- **Should a name be narrowed by a plot or a full date?** Here only a year narrows it, so
-  `John Smith A-12` and `John Smith 1980-03-02` get no match, though the candidates show both.
+- **Should a name be narrowed by a plot?** Here only a date narrows it, so `John Smith A-12` gets no
+  match, though the candidates show plots.
 
 ## Rules that must always hold
 1. Nobody can learn anything about a living deed holder, not even from a count or a failed search,
@@ -33,6 +33,8 @@
   the instructions, even if it's someone's name.
 - In a plot's number, the breaks between numbers count, and so do leading zeros: 1-12, 11-2 and
   1-012 are three plots. 12½ is the same plot as 12 1/2 and 12-1-2.
+- A month or a day is written as in the file, and set off by spaces or commas. An unknown date fits
+  nothing. A date's numbers are still words too, so `Unknown 1980-03` finds someone of that name.
 - Part of a word doesn't match, apart from its initial. A hyphen separates words.
 - Apart from exact names, people are listed by year of death, or else of burial, and then in the
   file's order. Those with neither year come last.
@@ -44,6 +46,7 @@
   the part of its answer that it hadn't received.
 - When every slot is taken, a client that hasn't finished its line may be cut off before its time is
   up, to make room for a new one.
-- A search is broad if over 5,000 people have each of its words. It waits in line with other broad
-  ones, and addresses take turns. After 30 seconds in line, it's told that the server is busy.
+- A search is broad if it has to look at over 5,000 people. Each way of reading it looks at those
+  who have its rarest word or year, once for each of its months and days. A broad search waits in
+  line with others, and addresses take turns. After 30 seconds, it's told that the server is busy.
 - Queries aren't logged.

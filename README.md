@@ -24,6 +24,7 @@ Ask it with any WHOIS client (whose usual port is 43), or from bash:
 | `A-12`, `a12` or `A 12` | The plot, its interments and its dead deed holders, up to 200 of each |
 | `John Smith`, `smith, j` or `obrien` | Those whose names have all of these words or initials, in any order |
 | `John Smith 1980` | Only those who were also born, died or were buried in that year |
+| `John Smith 1980-03-02` or `1980-03, Smith` | Likewise for a day or a month, which fits any date that agrees with it as far as both go, such as `1980` |
 | `help`, `?` or an empty line | Instructions |
 
 Case, accents and apostrophes don't matter. One match gets the person's record, and several get a

@@ -43,6 +43,32 @@ pub fn PartialDate.is_surely_before(self, other: PartialDate) -> Bool {
   @latest() < other.earliest()
 }
 
+// Returns true if the dates are the same as far as both go.
+pub fn PartialDate.agrees_with(self, other: PartialDate) -> Bool {
+  claim result == agree(self, other)
+
+  not @is_surely_before(other) and not other.is_surely_before(self)
+}
+
+pub spec fn agree(a: PartialDate, b: PartialDate) -> Bool {
+  (a_year, a_month, a_day) = a.parts()
+  (b_year, b_month, b_day) = b.parts()
+  a_year == b_year
+    and (a_month is none or b_month is none or a_month == b_month)
+    and (a_day is none or b_day is none or a_day == b_day)
+}
+
+// Returns the numbers that the date is written with, beginning with its year.
+pub fn PartialDate.numbers(self) -> List<Text> {
+  claim result.size > 0 and result[0] == signed_decimal(@parts().0)
+
+  match self {
+    :year(year) => ["{year}"]
+    :month(known) => ["{known.year}", known.month.zero_pad(2)]
+    :day(known) => ["{known.year}", known.month.zero_pad(2), known.day.zero_pad(2)]
+  }
+}
+
 // The first part in which the dates differ is known in both, and it's smaller in `a`.
 pub spec fn precedes(a: PartialDate, b: PartialDate) -> Bool {
   (a_year, a_month, a_day) = a.parts()

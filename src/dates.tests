@@ -2,7 +2,7 @@ fn date(text: Str) -> PartialDate { PartialDate.read(text) else panic("that's a 
 
 test "a date prints as it was written" {
   text = each("1000", "1980", "1980-03", "1980-02-29", "9999-12-31")
-  expect "{date(text)}" == text
+  expect "{date(text)}" == text and date(text).numbers().join("-") == text
 }
 
 expect PartialDate.read(each("", "80", "+980", "1980-3", "1980-13", "1981-02-29", "1980é")) is none

@@ -2,6 +2,7 @@
 import ./dates { PartialDate }
 import ./index { Index }
 import ./privacy { PublicRecords }
+import ./search { Reading }
 import ./records { Label, Person, Plot }
 import ./spelling
 
@@ -101,10 +102,13 @@ fn search_terms(person: Person) -> List<Text> {
   claim every term: Text { result.has(term) == has_term(person, term) }
 
   words = spelling.words(person.name)
-  dates = [person.born, person.died, person.interment?.date]
   words
     + words.filter_map(word => spelling.initial(word))
-    + dates.filter_map(date => date.map(known => "{known.year_number()}"))
+    + own_dates(person).filter_map(date => date.map(known => "{known.year_number()}"))
+}
+
+fn own_dates(person: Person) -> [PartialDate?; 3] {
+  [person.born, person.died, person.interment?.date]
 }
 
 fn whole_name_key(words: [Text]) -> Text {
@@ -137,49 +141,107 @@ pub fn Directory.holders_of(self, plot: Plot) -> Listing {
   list(@people, @by_deed.with_key(key), max_in_plot)
 }
 
-// Finds the people who have every one of these terms, which are from `spelling.words`.
-pub fn Directory.search(self, terms: [Text]) -> Listing {
-  claim result.is_of(@all_matching(terms), 50)
+// Finds the people whom any of these readings finds.
+pub fn Directory.search(self, readings: [Reading]) -> Listing {
+  claim result.is_of(@all_matching(readings), 50)
 
   // Nobody is listed more often than the file has them.
   claim every person in result.shown { result.shown.count_of(person) <= @people.count_of(person) }
-  claim result.total == @people.count(person => is_match(person, terms))
+  claim result.total == @people.count(person => is_match(person, readings))
   claim result.shown.size == min(result.total, 50)
-  claim every person in result.shown { @people.has(person) and is_match(person, terms) }
+  claim every person in result.shown { @people.has(person) and is_match(person, readings) }
   claim if result.shown.size == result.total {
     every person in @people {
-      if is_match(person, terms) { result.shown.has(person) }
+      if is_match(person, readings) { result.shown.has(person) }
     }
   }
 
-  found = @by_term.with_all(terms)
-
-  // The index gives the answer that a scan of everyone would.
-  prove every at, person in @people { found.has(at) == is_match(person, terms) }
-  proof positions_select(@people, found, person => is_match(person, terms))
+  (found, exact) = @matches(readings)
+  proof positions_select(@people, found, person => is_match(person, readings))
 
   // Exact names come first. Someone who is plain John Smith has no fuller name to ask for, so he
   // mustn't be crowded out by those who do.
-  name = whole_name_key(terms)
-  exact = @by_whole_name.with_key(name)
   ranked = move_to_front(found, exact)
   proof positions_select(
     @people,
     found.filter(at => exact.has(at)),
-    person => is_match(person, terms) and has_whole_name(person, name),
+    person => is_match(person, readings) and is_exact(person, readings),
   )
   proof positions_select(
     @people,
     found.filter(at => not exact.has(at)),
-    person => is_match(person, terms) and not has_whole_name(person, name),
+    person => is_match(person, readings) and not is_exact(person, readings),
   )
 
   list(@people, ranked, max_candidates)
 }
 
-// Returns how many people a search looks at, which is those who have its rarest term.
-pub fn Directory.search_cost(self, terms: [Text]) -> Size {
-  terms.map(term => @by_term.with_key(term).size).min() else 0
+// Returns the positions of everyone who matches, and of those who match by their exact name.
+fn Directory.matches(self, readings: [Reading]) -> (List<Size>, List<Size>) {
+  claim are_positions_of(result.0, @people, person => is_match(person, readings))
+  claim are_positions_of(result.1, @people, person => is_exact(person, readings))
+
+  var found = List<Size>(), exact = List<Size>()
+  for next, reading in readings {
+    invariant are_positions_of(found, @people, person => is_match(person, readings[..next]))
+    invariant are_positions_of(exact, @people, person => is_exact(person, readings[..next]))
+
+    fitting = @fitting(reading)
+    named = @by_whole_name.with_key(whole_name_key(reading.words))
+    found = index.union(found, fitting)
+    exact = index.union(exact, index.intersection(fitting, named))
+  }
+
+  (found, exact)
+}
+
+fn Directory.fitting(self, reading: Reading) -> List<Size> {
+  // The index gives the answer that a scan of everyone would.
+  claim are_positions_of(result, @people, person => fits(person, reading))
+
+  terms = required_terms(reading)
+  var found = @by_term.with_all(terms)
+  for next, date in reading.dates {
+    invariant are_positions_of(found, @people, person => {
+      terms.size > 0
+        and (every term in terms { has_term(person, term) })
+        and every done in reading.dates[..next] { fits_date(person, done) }
+    })
+
+    found = @fitting_date(found, date)
+  }
+
+  found
+}
+
+// A date's numbers may also be words of a name, as in "Unknown 1980-03". Trying that here, for each
+// date, saves a reading for each combination of them.
+fn Directory.fitting_date(self, found: [Size], date: PartialDate) -> List<Size> {
+  proved require index.is_ascending(found), every at in found { at < @people.size }
+  claim index.is_ascending(result)
+  claim every at: Size {
+    result.has(at) == (found.has(at) and fits_date(@people[at], date))
+  }
+
+  as_words = @by_term.with_all(date.numbers(), among: found)
+  found.filter(
+    at => index.is_among(at, as_words)
+      or own_dates(@people[at]).any(own => { own is some(known) and known.agrees_with(date) })
+  )
+}
+
+// Whoever fits a date has its year, so the index needn't hold months or days.
+fn required_terms(reading: Reading) -> List<Text> {
+  reading.words + reading.dates.map(date => "{date.year_number()}")
+}
+
+// Returns how many people a search looks at. For each reading, that's those who have its rarest
+// term, once for each of its dates.
+pub fn Directory.search_cost(self, readings: [Reading]) -> Int {
+  readings.sum(reading => {
+    people = required_terms(reading).map(term => @by_term.with_key(term).size).min() else 0
+    people * max(reading.dates.size, 1)
+  })
 }
 
 fn move_to_front(found: [Size], favored: [Size]) -> List<Size> {
@@ -213,14 +275,32 @@ pub spec fn Directory.all_holders_of(self, key: Text) -> [Person] {
   @people.filter(person => holds_deed_to(person, key))
 }
 
-pub spec fn Directory.all_matching(self, terms: [Text]) -> [Person] {
-  name = whole_name_key(terms)
-  @people.filter(person => is_match(person, terms) and has_whole_name(person, name))
-    + @people.filter(person => is_match(person, terms) and not has_whole_name(person, name))
+pub spec fn Directory.all_matching(self, readings: [Reading]) -> [Person] {
+  @people.filter(person => is_match(person, readings) and is_exact(person, readings))
+    + @people.filter(person => is_match(person, readings) and not is_exact(person, readings))
 }
 
-spec fn is_match(person: Person, terms: [Text]) -> Bool {
-  terms.size > 0 and every term in terms { has_term(person, term) }
+spec fn is_match(person: Person, readings: [Reading]) -> Bool {
+  any reading in readings { fits(person, reading) }
+}
+
+spec fn is_exact(person: Person, readings: [Reading]) -> Bool {
+  any reading in readings {
+    fits(person, reading) and has_whole_name(person, whole_name_key(reading.words))
+  }
+}
+
+spec fn fits(person: Person, reading: Reading) -> Bool {
+  reading.words.size + reading.dates.size > 0
+    and (every word in reading.words { has_term(person, word) })
+    and (every date in reading.dates { fits_date(person, date) })
+}
+
+spec fn fits_date(person: Person, date: PartialDate) -> Bool {
+  (person.born is some(birth) and dates.agree(birth, date))
+    or (person.died is some(death) and dates.agree(death, date))
+    or (person.interment?.date is some(burial) and dates.agree(burial, date))
+    or every number in date.numbers() { has_term(person, number) }
 }
 
 spec fn is_buried_at(person: Person, key: Text) -> Bool {
@@ -248,10 +328,15 @@ spec fn has_whole_name(person: Person, key: Text) -> Bool {
   whole_name_key(spelling.words(person.name)) == key
 }
 
+spec fn are_positions_of(found: [Size], people: [Person], passes: fn(Person) -> Bool) -> Bool {
+  index.is_ascending(found)
+    and (every at in found { at < people.size })
+    and (every at, person in people { found.has(at) == passes(person) })
+}
+
 // Looking up the ascending positions of those who pass a test is the same as filtering by it.
 proof fn positions_select(people: [Person], found: [Size], passes: fn(Person) -> Bool) {
-  require index.is_ascending(found), every at in found { at < people.size }
-  require every at, person in people { found.has(at) == passes(person) }
+  require are_positions_of(found, people, passes)
   claim found.map(at => people[at]) == people.filter(passes)
 
   if people.size > 0 {

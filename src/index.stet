@@ -40,20 +40,29 @@ pub fn Index.with_key(self, key: Str) -> [Size] {
   if @items_by_key.get(key) is some(items) { items } else { [] }
 }
 
-// Returns the items that have all of these keys, in ascending order. It starts from the rarest key,
-// so a common one costs little, and a repeated one costs nothing.
-pub fn Index.with_all(self, keys: [Text]) -> List<Size> {
+// Returns the items that have all of these keys, in ascending order, and only those that are
+// `among` some others if those are given. It starts from the rarest key, so a common one costs
+// little, and a repeated one costs nothing.
+pub fn Index.with_all(self, keys: [Text], among: [Size]? = none) -> List<Size> {
+  proved require if among is some(items) { is_ascending(items) }
   claim is_ascending(result)
   claim every item: Size {
-    result.has(item) == (keys.size > 0 and every key in keys { @with_key(key).has(item) })
+    result.has(item)
+      == (keys.size > 0 and admits(among, item) and every key in keys { @with_key(key).has(item) })
   }
 
   rarest = keys.min_by(key => @with_key(key).size) else return []
-  var found = copy @with_key(rarest)
+  var found = match among {
+    some(items) => intersection(items, @with_key(rarest))
+    none => copy @with_key(rarest)
+  }
+
   for at, key in keys {
     invariant every item: Size {
       found.has(item)
-        == (@with_key(rarest).has(item) and every done in keys[..at] { @with_key(done).has(item) })
+        == (@with_key(rarest).has(item)
+          and admits(among, item)
+          and every done in keys[..at] { @with_key(done).has(item) })
     }
 
     if key == rarest or keys[..at].has(key) { continue }
@@ -63,12 +72,45 @@ pub fn Index.with_all(self, keys: [Text]) -> List<Size> {
   found
 }
 
-fn intersection(few: [Size], many: [Size]) -> List<Size> {
-  proved require is_ascending(few), is_ascending(many)
-  claim is_ascending(result)
-  claim every item: Size { result.has(item) == (few.has(item) and many.has(item)) }
+pub spec fn admits(among: [Size]?, item: Size) -> Bool {
+  items = among else return true
+  items.has(item)
+}
 
-  few.filter(item => is_among(item, many))
+// This takes time by the size of the shorter list.
+pub fn intersection(a: [Size], b: [Size]) -> List<Size> {
+  proved require is_ascending(a), is_ascending(b)
+  claim is_ascending(result)
+  claim every item: Size { result.has(item) == (a.has(item) and b.has(item)) }
+
+  if a.size <= b.size {
+    a.filter(item => is_among(item, b))
+  } else {
+    b.filter(item => is_among(item, a))
+  }
+}
+
+pub fn union(a: [Size], b: [Size]) -> List<Size> {
+  proved require is_ascending(a), is_ascending(b)
+  claim is_ascending(result)
+  claim every item: Size { result.has(item) == (a.has(item) or b.has(item)) }
+
+  var merged = List<Size>(), i = 0, j = 0
+  while i < a.size and j < b.size {
+    invariant 0 <= i <= a.size and 0 <= j <= b.size and is_ascending(merged)
+    invariant every item: Size { merged.has(item) == (a[..i].has(item) or b[..j].has(item)) }
+    invariant every item in merged {
+      (i == a.size or item < a[i]) and (j == b.size or item < b[j])
+    }
+
+    next = min(a[i], b[j])
+    merged.push(next)
+    if a[i] == next { i += 1 }
+    if b[j] == next { j += 1 }
+  }
+
+  merged.extend(if i < a.size { a[i..] } else { b[j..] })
+  merged
 }
 
 pub fn is_among(item: Size, items: [Size]) -> Bool {

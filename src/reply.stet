@@ -5,6 +5,7 @@ import unicode
 import ./dates { PartialDate }
 import ./directory { Directory, Listing }
 import ./privacy
+import ./search { readings }
 import ./records { Label, Person, Plot, Records }
 import ./spelling
 
@@ -38,7 +39,7 @@ pub fn answer(cemetery: Directory, line: [u8]) -> Text {
 // Returns true if the answer to this line may take more than about half a millisecond.
 pub fn is_broad_search(cemetery: Directory, line: [u8]) -> Bool {
   query = line.utf8() else return false
-  cemetery.plot(query) is none and cemetery.search_cost(spelling.words(query)) > 5000
+  cemetery.plot(query) is none and cemetery.search_cost(readings(query)) > 5000
 }
 
 // Removing someone who is treated as living from the file changes no byte of the answer to any
@@ -68,7 +69,7 @@ pub proof fn the_dead_are_found(all: Records, person: Person, today: time.Date) 
   require spelling.words(person.name).size > 0  // as records.parse ensures
 
   spec cemetery = Directory.new(privacy.publish(all, today))
-  claim cemetery.all_matching(spelling.words(person.name)).has(person)
+  claim cemetery.all_matching(readings(person.name)).has(person)
   claim if person.interment is some(interment) {
     cemetery.all_buried_at(spelling.plot_key(interment.plot)).has(person)
   }
@@ -86,7 +87,7 @@ fn body(cemetery: Directory, query: Str) -> Text {
   if query is "" | "?" or query.equals_no_case_ascii("help") { return help }
   if cemetery.plot(query) is some(plot) { return describe_plot(cemetery, plot) }
 
-  found = cemetery.search(spelling.words(query))
+  found = cemetery.search(readings(query))
   match found.shown {
     [] => no_match
     [person] => describe_person(cemetery, person)
@@ -236,7 +237,7 @@ spec fn expected_answer(cemetery: Directory, query: Str) -> [u8] {
 spec fn expected_body(cemetery: Directory, query: Str) -> [u8] {
   if query is "" | "?" or query.equals_no_case_ascii("help") { return help.bytes }
   if cemetery.plot(query) is some(plot) { return expected_for_plot(cemetery, plot) }
-  expected_for_search(cemetery, cemetery.all_matching(spelling.words(query)))
+  expected_for_search(cemetery, cemetery.all_matching(readings(query)))
 }
 
 // One person's record is given only if nobody else matches.
