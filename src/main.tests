@@ -316,6 +316,42 @@ test "a search is narrowed by a month or a day" with scenarios {
   })
 }
 
+// Returns the rows of a list of candidates, with one space between words.
+fn candidates(query: Str) -> List<Text> {
+  ask(query).lines()[5..].map(row => row.words().list().join(" "))
+}
+
+const john_row = "John Smith 1901-07-14 1980-03-02 1980-03-06 A-12 A-12, A-13"
+
+test "a search is narrowed by a plot at its end" with scenarios {
+  with_odd_entries(() => {
+    for query in ["John Smith A-12", "smith j a 12"] { expect ask(query) == ask("John Smith 1901") }
+    expect candidates("John Smith A-13") == [john_row, "John Albert Smith 1930 1944 unknown A-13 -"]
+    expect ask("Smith 1944 A-13").contains("Name:        John Albert Smith\r\n")
+
+    for query in ["A-12 John Smith", "John Smith,A-12", "John Smith A-12 A-13", "Smith A-14"] {
+      expect ask(query) == from_elm_hill(no_match)
+    }
+  })
+}
+
+test "a name with a plot says nothing of a living holder" with scenarios {
+  with_odd_entries(() => {
+    for query in ["Nobody B-7", "Mary Smith A-13", "Priya B-7", "John Smith 1958-01-09 A-13"] {
+      expect ask(query) == from_elm_hill(no_match)
+    }
+
+    for query in ["Ruth Vale B-7", "Tom Jones C-1"] { expect ask(query) == from_elm_hill(no_match) }
+  })
+}
+
+test "a number that's both a year and a plot is read as each" with scenarios {
+  with_odd_entries(() => {
+    expect candidates("Smith 1980") == [john_row, "Edna Smith unknown 1999 unknown 1980 -"]
+    expect ask("1980").contains("Plot:        1980\r\n\r\nInterment:   Edna Smith\r\n")
+  })
+}
+
 test "a living holder can't be searched for, and isn't counted" with scenarios {
   with_server(() => {
     for query in ["Priya Raman", "p", "1971", "John Smith 1958"] {
