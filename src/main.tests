@@ -352,6 +352,22 @@ test "a number that's both a year and a plot is read as each" with scenarios {
   })
 }
 
+// The query is Ann Lee in plot A-1, or Ann Lee A in plot 1.
+test "a name is exact by the reading that finds it, and nobody is listed twice" with scenarios {
+  file = """
+    \{"cemetery": "Elm Hill", "plots": [\{"number": "A-1"}, \{"number": "1"}], "people": [
+      \{"name": "Ann A Lee", "dead": true, "deeds": ["A-1"]},
+      \{"name": "Ann Lee", "dead": true, "deeds": ["1"]},
+      \{"name": "Lee, Ann A", "dead": true, "deeds": ["1", "A-1"]},
+      \{"name": "Lee, Ann", "dead": true, "deeds": ["A-1"]}
+    ]}
+    """
+  with_records(file, () => {
+    expect candidates("Ann Lee A 1").map(row => copy row.cut_text(" unknown").0)
+      == ["Lee, Ann A", "Lee, Ann", "Ann A Lee", "Ann Lee"]
+  })
+}
+
 test "a living holder can't be searched for, and isn't counted" with scenarios {
   with_server(() => {
     for query in ["Priya Raman", "p", "1971", "John Smith 1958"] {

@@ -147,9 +147,15 @@ fn Entry.row(self) -> Text {
   "{@name()} {written(@born)} {written(@died)} {burial} {@deeds().first() else "-"}"
 }
 
-fn check_search(entries: [Entry], terms: [Term]) {
-  text = unpadded_answer(entries, terms.map(term => term.typed()).join(" "))
-  found = listed(entries).filter(entry => terms.all(term => entry.matches(term)))
+fn check_search(entries: [Entry], terms: [Term], plot: PlotNumber? = none) {
+  var query = terms.map(term => term.typed()).join(" ")
+  if plot is some(number) { query.add(" a {number}") }
+  text = unpadded_answer(entries, query)
+  found = listed(entries).filter(entry => {
+    terms.all(term => entry.matches(term))
+      and (plot is none or entry.grave?.plot == plot or entry.held() == plot)
+  })
+
   match found {
     [] => expect text.contains("% No match.")
     [entry] => {
@@ -199,8 +205,9 @@ test "a search answers as the model does" (
   first: Term,
   second: Term?,
   third: Term?,
+  plot: PlotNumber?,
 ) {
-  check_search(entries, [some(first), second, third].filter_map(term => term))
+  check_search(entries, [some(first), second, third].filter_map(term => term), plot)
 }
 
 test "a plot lists whom the model does" (entries: List<Entry>, number: PlotNumber) {
@@ -227,13 +234,14 @@ test "a cut list leaves out whom the model does" {
   check_search(entries, [:word(:ann), :word(:ann)])
   check_search(entries, [:word(:li), :word(:amy), :year(:year_1901)])
   check_search(entries, [:word(:li), :date(:day_1901), :word(:li)])
+  check_search(entries, [:word(:ann), :word(:ann)], 2)
 }
 
 // Unlike the proof, this covers the reading of the file.
 test "an answer is the same without the living" (entries: List<Entry>, term: Term) {
   everyone = directory_of(entries)
   the_dead = directory_of(entries.filter(entry => entry.is_dead()))
-  queries: List<Text> = [term.typed(), "A-1", "A-2", "A-3"]
+  queries: List<Text> = [term.typed(), "A-1", "A-2", "A-3", "{term.typed()} A-1"]
   for query in queries { expect answer(everyone, query) == answer(the_dead, query) }
 }
 
@@ -283,21 +291,37 @@ fn label_of(parts: [Tricky], last: Str) -> Label {
   Label.of((texts + [copy last]).join(" ")) else panic("that's a label")
 }
 
-test "a candidate is found again by their name and any date in their row" (
+test "a candidate is found again by their name and any date or plot in their row" (
   name_parts: List<Tricky>,
+  grave_parts: List<Tricky>,
+  deed_parts: List<Tricky>,
   born: When,
   died: When,
   buried: When,
 ) {
   name = label_of(name_parts, "Lee")
-  interment = records.Interment { plot: "A-1", date: buried.date() }
-  person = Person { name, born: born.date(), died: died.date(), dead: none, interment }
-  plots = [Plot { number: "A-1", location: none }]
+  grave = label_of(grave_parts, "7")
+  deed = label_of(deed_parts, "1980-03")
+  interment = records.Interment { plot: grave, date: buried.date() }
+  person = Person {
+    name,
+    born: born.date(),
+    died: died.date(),
+    dead: none,
+    interment,
+    deeds: [deed],
+  }
+
+  plots = [Plot { number: grave, location: none }, Plot { number: deed, location: none }]
   all = Records { cemetery: "Elm Hill", plots, people: [person] }
   cemetery = Directory.new(privacy.publish(all, time.Date { year: 9999, month: 12, day: 31 }))
 
   record = answer(cemetery, "Lee")
   for date in [born, died, buried] { expect answer(cemetery, "{name} {date.written}") == record }
+  for plot in [grave, deed] {
+    expect answer(cemetery, "{name} {plot}") == record
+    expect answer(cemetery, "{name} {died.written} {plot}") == record
+  }
 }
 
 fn is_plain_text(text: Str) -> Bool {
