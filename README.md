@@ -11,7 +11,7 @@ Ask it with any WHOIS client (whose usual port is 43), or from bash:
     $ exec 3<>/dev/tcp/127.0.0.1/4343; printf 'smith\r\n' >&3; cat <&3
     % Elm Hill Cemetery
 
-    % 3 people match. Ask again with a plot number, a fuller name or a year.
+    % 3 people match. Ask again with a fuller name, or add a date or a plot number.
 
     Name                      Born        Died        Buried      Plot  Deeds
     John Albert Smith         1930        1944        unknown     A-13  -
@@ -25,11 +25,15 @@ Ask it with any WHOIS client (whose usual port is 43), or from bash:
 | `John Smith`, `smith, j` or `obrien` | Those whose names have all of these words or initials, in any order |
 | `John Smith 1980` | Only those who were also born, died or were buried in that year |
 | `John Smith 1980-03-02` or `1980-03, Smith` | Likewise for a day or a month, which fits any date that agrees with it as far as both go, such as `1980` |
+| `John Smith A-12` or `Smith 1944 a 13` | Only those who are buried in that plot or held it. The plot comes last, after a space |
 | `help`, `?` or an empty line | Instructions |
 
-Case, accents and apostrophes don't matter. One match gets the person's record, and several get a
-list of up to 50, with exact names first. A record has up to 200 of the person's deeds, and a row in
-a list has up to 5. A list that's cut short says so, and gives the total.
+Case, accents and apostrophes don't matter. A query that can be read in several ways, as
+`Smith 1980` can if there's a plot 1980, finds everyone whom any reading finds.
+
+One match gets the person's record, and several get a list of up to 50, with exact names first. A
+record has up to 200 of the person's deeds, and a row in a list has up to 5. A list that's cut short
+says so, and gives the total.
 
 Queries and answers are in UTF-8. A query may have 512 bytes. A client has 10 seconds to begin it
 and 10 more to finish it, and is dropped if it then reads nothing for 10 seconds.

@@ -141,6 +141,8 @@ pub fn Directory.holders_of(self, plot: Plot) -> Listing {
   list(@people, @by_deed.with_key(key), max_in_plot)
 }
 
+pub fn Directory.readings(self, query: Str) -> List<Reading> { search.readings(query, @plots) }
+
 // Finds the people whom any of these readings finds.
 pub fn Directory.search(self, readings: [Reading]) -> Listing {
   claim result.is_of(@all_matching(readings), 50)
@@ -200,10 +202,18 @@ fn Directory.fitting(self, reading: Reading) -> List<Size> {
   claim are_positions_of(result, @people, person => fits(person, reading))
 
   terms = required_terms(reading)
-  var found = @by_term.with_all(terms)
+  var found = match reading.plot {
+    none => @by_term.with_all(terms)
+    some(key) => index.union(
+      @by_term.with_all(terms, among: @by_grave.with_key(key)),
+      @by_term.with_all(terms, among: @by_deed.with_key(key)),
+    )
+  }
+
   for next, date in reading.dates {
     invariant are_positions_of(found, @people, person => {
       terms.size > 0
+        and fits_plot(person, reading.plot)
         and (every term in terms { has_term(person, term) })
         and every done in reading.dates[..next] { fits_date(person, done) }
     })
@@ -236,10 +246,14 @@ fn required_terms(reading: Reading) -> List<Text> {
 }
 
 // Returns how many people a search looks at. For each reading, that's those who have its rarest
-// term, once for each of its dates.
+// term, or its plot's people if they're fewer, once for each of its dates.
 pub fn Directory.search_cost(self, readings: [Reading]) -> Int {
   readings.sum(reading => {
-    people = required_terms(reading).map(term => @by_term.with_key(term).size).min() else 0
+    var people = required_terms(reading).map(term => @by_term.with_key(term).size).min() else 0
+    if reading.plot is some(key) {
+      people = min(people, @by_grave.with_key(key).size + @by_deed.with_key(key).size)
+    }
+
     people * max(reading.dates.size, 1)
   })
 }
@@ -294,6 +308,12 @@ spec fn fits(person: Person, reading: Reading) -> Bool {
   reading.words.size + reading.dates.size > 0
     and (every word in reading.words { has_term(person, word) })
     and (every date in reading.dates { fits_date(person, date) })
+    and fits_plot(person, reading.plot)
+}
+
+spec fn fits_plot(person: Person, plot: Text?) -> Bool {
+  key = plot else return true
+  is_buried_at(person, key) or holds_deed_to(person, key)
 }
 
 spec fn fits_date(person: Person, date: PartialDate) -> Bool {

@@ -291,7 +291,7 @@ test "a Cherokee name is found in either case" with scenarios {
 test "several matches are listed with their dates and plots" with scenarios {
   with_server(() => {
     expect ask("smith") == from_elm_hill("""
-      % 3 people match. Ask again with a plot number, a fuller name or a year.
+      % 3 people match. Ask again with a fuller name, or add a date or a plot number.
 
       Name                      Born        Died        Buried      Plot  Deeds
       John Albert Smith         1930        1944        unknown     A-13  -
@@ -428,6 +428,7 @@ test "only the first line is answered, and it may end in a bare LF" with scenari
 test "an empty query gets help, and one that isn't UTF-8 gets an error" with scenarios {
   with_server(() => {
     for query in ["", "?", "HELP"] { expect ask(query).contains("% Send one line") }
+    for example in ["Smith 1980-03-02", "Smith A-12"] { expect ask("help").contains(example) }
     expect exchange([0x4d, 0xfc, '\r', '\n'])
       == "% Error: the query isn't UTF-8. Try it without accents.\r\n"
   })

@@ -5,7 +5,6 @@ import unicode
 import ./dates { PartialDate }
 import ./directory { Directory, Listing }
 import ./privacy
-import ./search { readings }
 import ./records { Label, Person, Plot, Records }
 import ./spelling
 
@@ -18,7 +17,9 @@ const max_deeds_in_row = 5
 const help = """
   % Send one line with a plot number, such as A-12, or a name, such as John Smith.
   % Part of a name will do, as in Smith or J Smith. Case and accents don't matter.
-  % To narrow a search, add a year of birth, death or burial, as in John Smith 1980.
+  % To narrow a search, add a date of birth, death or burial, as in John Smith 1980,
+  % John Smith 1980-03 or John Smith 1980-03-02. Or end it with a plot number, as in
+  % John Smith A-12.
 
   """
 
@@ -39,7 +40,7 @@ pub fn answer(cemetery: Directory, line: [u8]) -> Text {
 // Returns true if the answer to this line may take more than about half a millisecond.
 pub fn is_broad_search(cemetery: Directory, line: [u8]) -> Bool {
   query = line.utf8() else return false
-  cemetery.plot(query) is none and cemetery.search_cost(readings(query)) > 5000
+  cemetery.plot(query) is none and cemetery.search_cost(cemetery.readings(query)) > 5000
 }
 
 // Removing someone who is treated as living from the file changes no byte of the answer to any
@@ -69,7 +70,7 @@ pub proof fn the_dead_are_found(all: Records, person: Person, today: time.Date) 
   require spelling.words(person.name).size > 0  // as records.parse ensures
 
   spec cemetery = Directory.new(privacy.publish(all, today))
-  claim cemetery.all_matching(readings(person.name)).has(person)
+  claim cemetery.all_matching(cemetery.readings(person.name)).has(person)
   claim if person.interment is some(interment) {
     cemetery.all_buried_at(spelling.plot_key(interment.plot)).has(person)
   }
@@ -87,7 +88,7 @@ fn body(cemetery: Directory, query: Str) -> Text {
   if query is "" | "?" or query.equals_no_case_ascii("help") { return help }
   if cemetery.plot(query) is some(plot) { return describe_plot(cemetery, plot) }
 
-  found = cemetery.search(readings(query))
+  found = cemetery.search(cemetery.readings(query))
   match found.shown {
     [] => no_match
     [person] => describe_person(cemetery, person)
@@ -129,7 +130,7 @@ fn deed_entry(cemetery: Directory, number: Str) -> Text {
 }
 
 fn list_candidates(found: Listing) -> Text {
-  "% {found.total} people match. Ask again with a plot number, a fuller name or a year.\n\n"
+  "% {found.total} people match. Ask again with a fuller name, or add a date or a plot number.\n\n"
     + candidate_table(found.shown)
     + cut_short_notice(found.shown.size, found.total, "people")
 }
@@ -237,7 +238,7 @@ spec fn expected_answer(cemetery: Directory, query: Str) -> [u8] {
 spec fn expected_body(cemetery: Directory, query: Str) -> [u8] {
   if query is "" | "?" or query.equals_no_case_ascii("help") { return help.bytes }
   if cemetery.plot(query) is some(plot) { return expected_for_plot(cemetery, plot) }
-  expected_for_search(cemetery, cemetery.all_matching(readings(query)))
+  expected_for_search(cemetery, cemetery.all_matching(cemetery.readings(query)))
 }
 
 // One person's record is given only if nobody else matches.
@@ -246,7 +247,7 @@ spec fn expected_for_search(cemetery: Directory, found: [Person]) -> [u8] {
   if found.size == 1 { return expected_for_person(cemetery, found[0]) }
   "% ".bytes
     + signed_decimal(found.size)
-    + " people match. Ask again with a plot number, a fuller name or a year.\n\n".bytes
+    + " people match. Ask again with a fuller name, or add a date or a plot number.\n\n".bytes
     + candidate_table(found[..min(found.size, 50)]).bytes
     + expected_notice(50, found.size, "people")
 }

@@ -1,23 +1,43 @@
 // Works out the ways in which a search can be read. It finds everyone whom any of them finds.
 import unicode
 import ./dates { PartialDate }
+import ./records { Plot }
 import ./spelling
 
 // One thing that a visitor may have meant.
 pub data Reading {
   words: List<Text> = [],  // from `spelling.words`, so they include initials and years
   dates: List<PartialDate> = [],
+  plot: Text? = none,  // a plot key
 }
 
-pub fn readings(query: Str) -> List<Reading> {
+// `plots` has the cemetery's plots by their keys.
+pub fn readings(query: Str, plots: Map<Text, Plot>) -> List<Reading> {
   // Whatever a name looks like, it can be asked for as it's written.
   claim result.has(Reading { words: spelling.words(query) })
 
   var all: List<Reading> = [Reading { words: spelling.words(query) }]
-  var whole = Reading {}
-  for piece in unicode.words(query) { whole.add(piece) }
-  all.push_unique(whole)
+  for reading in readings_by_pieces(query, plots) { all.push_unique(reading) }
   all
+}
+
+// Reads the dates in a query, and at each of its spaces, tries the rest as a plot's number.
+fn readings_by_pieces(query: Str, plots: Map<Text, Plot>) -> List<Reading> {
+  // Making a key is slow, so each piece's is made once, and the rest's is cut from the whole's.
+  pieces = unicode.words(query)
+    .map(text => (text, spelling.plot_key(text)))
+    .filter(((_, key)) => not key.is_empty())
+  whole_key = pieces.map(((_, key)) => key[..]).join("-")
+
+  var all = List<Reading>(), so_far = Reading {}, start = 0
+  for (text, key) in pieces {
+    rest = whole_key[start..]
+    if start > 0 and plots.has(rest) { all.push(Reading { ..so_far, plot: copy rest }) }
+    so_far.add(text)
+    start += key.size + 1
+  }
+
+  all + [so_far]
 }
 
 // Takes a piece of a query that has no spaces.

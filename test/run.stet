@@ -64,6 +64,7 @@ fn check_largest_queries(port: net.Port) {
 // A flood of any kind of query holds up neither a plot nor a narrow search, and is itself answered.
 fn check_floods(port: net.Port) {
   everyone = "it shows 50 of {people_count} people"
+  many_days = List.filled_by(46, at => "1950-{(at % 12 + 1).zero_pad(2)}-1{at / 12}").join(" ")
   floods: List<(Text, Text)> = [
     ("j", everyone),
     ("john smith", everyone),
@@ -72,6 +73,12 @@ fn check_floods(port: net.Port) {
     ("john smith j s 1950", "it shows 50 of {people_count / 100} people"),
     ("john smith j s x", "No match"),
     ("A-0", "it shows 200 of {people_count} deed holders"),
+    ("john smith A-0", everyone),
+    ("j s {"- ".repeat(250)}A-0", everyone),
+    ("{"j s ".repeat(126)}A-0", everyone),
+    ("1 ".repeat(256), "No match"),
+    ("smith 1950-03-02 A-0", "it shows 50 of {people_count / 100} people"),
+    (many_days, "it shows 50 of {people_count / 100} people"),
   ]
 
   for (query, expected) in floods {
@@ -79,6 +86,8 @@ fn check_floods(port: net.Port) {
     for client in flood { client.add("{query}\r\n") }
     expect_prompt_answer(port)
     expect_prompt_answer(port, "smith 1950", "{people_count / 100} people match")
+    expect_prompt_answer(port, "smith 1907-03 A-7")
+    expect_prompt_answer(port, "smith 1950 A-0", "{people_count / 100} people match")
     for client in flood { expect_reply(client, expected) }
   }
 }
