@@ -282,6 +282,16 @@ test "an acute accent will do for an apostrophe" with scenarios {
   })
 }
 
+test "a name that's sent as punycode is found" with scenarios {
+  with_odd_entries(() => {
+    for query in ["xn--mller-kva", "XN--ZO-IJA Muller", "z.xn--mller-kva C-1"] {
+      expect ask(query).contains("Name:        Zoë Müller\r\n")
+    }
+
+    expect ask("xn--99999999999") == from_elm_hill(no_match)
+  })
+}
+
 test "a Cherokee name is found in either case" with scenarios {
   with_records(one_plot_with([buried("ᏍᏏᏉᏯ", 1843)]), () => {
     expect ask("ꮝꮟꮙꮿ").contains("Buried:      1843")
