@@ -2,6 +2,7 @@
 // The names, years and plots are few, so that people often share them.
 import json
 import random
+import ./idn_client
 
 type Word = ann | amy | lee | li
 type PlotNumber = Int where 1 <= it <= 3
@@ -270,6 +271,7 @@ test "any name and any plot number can be asked for as they're written" (
   cemetery = Directory.new(privacy.publish(all, time.Date { year: 2027, month: 1, day: 6 }))
 
   for query in [name, number] {
+    expect answer(cemetery, idn_client.as_sent(query)) == answer(cemetery, query)
     if query.trim().equals_no_case_ascii("help") { continue }
     text = answer(cemetery, query)
     expect text.contains("{name}\r\nBorn:        unknown\r\nDied:        1901-07-14\r\n")
