@@ -39,6 +39,8 @@
 - Part of a word doesn't match, apart from its initial. A hyphen separates words.
 - A date or a plot is no part of an exact name. If a query has several readings, a name is exact if
   it's so in a reading that finds that person.
+- A query with punycode is also read as it was sent, so that rules 2 and 8 hold for a name or a plot
+  that looks like punycode in the file. If both forms are a plot's number, the one that was sent wins.
 - Any of Unicode's white space, such as a tab, counts as a space in a query.
 - Apart from exact names, people are listed by year of death, or else of burial, and then in the
   file's order. Those with neither year come last.
@@ -53,4 +55,5 @@
 - A search is broad if it has to look at over 5,000 people. Each way of reading it looks at those
   who have its rarest word, year or plot, once for each of its months and days. A broad search waits
   in line with others, and addresses take turns. After 30 seconds, it's told that the server is busy.
+  A query whose punycode decodes to over 512 bytes waits in that line too.
 - Queries aren't logged.

@@ -35,8 +35,11 @@ One match gets the person's record, and several get a list of up to 50, with exa
 record has up to 200 of the person's deeds, and a row in a list has up to 5. A list that's cut short
 says so, and gives the total.
 
-Queries and answers are in UTF-8. A query may have 512 bytes. A client has 10 seconds to begin it
-and 10 more to finish it, and is dropped if it then reads nothing for 10 seconds.
+Queries and answers are in UTF-8. Some clients send Müller as `xn--mller-kva`, so each piece of a
+query between spaces or dots that begins with `xn--` is first decoded (RFC 3492), if it can be.
+
+A query may have 512 bytes. A client has 10 seconds to begin it and 10 more to finish it, and is
+dropped if it then reads nothing for 10 seconds.
 
 ## The cemetery's file
 It's JSON, and sample/elm-hill.json is an example. The server reads it once, so restart it after a

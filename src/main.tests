@@ -292,6 +292,23 @@ test "a name that's sent as punycode is found" with scenarios {
   })
 }
 
+test "punycode may be a plot's number, or a call for help" with scenarios {
+  with_server(() => {
+    expect ask("xn---12-1ha") == ask("A-12") and ask("Smith xn---12-1ha") == ask("Smith A-12")
+    expect ask("xn--help-") == ask("help")
+  })
+}
+
+test "a name or a plot in the file that looks like punycode is found as it's written"
+    with scenarios {
+  file = one_plot_with([buried("xn--mller-kva", 1900)]).replace("A-1", "XN--1A")
+  with_records(file, () => {
+    for query in ["xn--mller-kva", "xn--mller-kva 1900-03", "xn--mller-kva XN--1A", "XN--1A"] {
+      expect ask(query).contains("xn--mller-kva\r\nBorn:")
+    }
+  })
+}
+
 test "a Cherokee name is found in either case" with scenarios {
   with_records(one_plot_with([buried("ᏍᏏᏉᏯ", 1843)]), () => {
     expect ask("ꮝꮟꮙꮿ").contains("Buried:      1843")

@@ -5,10 +5,14 @@ import unicode
 import ./dates { PartialDate }
 import ./directory { Directory, Listing }
 import ./privacy
+import ./punycode
 import ./records { Label, Person, Plot, Records }
+import ./search
 import ./spelling
 
 const value_column = 13
+
+const max_quick_size = 512  // in bytes
 
 // The most deeds that a person's record lists, and their row among candidates.
 const max_deeds_in_record = 200
@@ -40,7 +44,10 @@ pub fn answer(cemetery: Directory, line: [u8]) -> Text {
 // Returns true if the answer to this line may take more than about half a millisecond.
 pub fn is_broad_search(cemetery: Directory, line: [u8]) -> Bool {
   query = line.utf8() else return false
-  cemetery.plot(query) is none and cemetery.search_cost(cemetery.readings(query)) > 5000
+
+  // Punycode can pack in more text than a line may have, and then even reading it is slow.
+  if punycode.decode_pieces(query).size > max_quick_size { return true }
+  plot_asked_for(cemetery, query) is none and cemetery.search_cost(cemetery.readings(query)) > 5000
 }
 
 // Removing someone who is treated as living from the file changes no byte of the answer to any
@@ -85,8 +92,8 @@ pub fn refusal(reason: Str) -> Text { "% Error: {reason}.\r\n" }
 fn body(cemetery: Directory, query: Str) -> Text {
   claim result == expected_body(cemetery, query)
 
-  if query is "" | "?" or query.equals_no_case_ascii("help") { return help }
-  if cemetery.plot(query) is some(plot) { return describe_plot(cemetery, plot) }
+  if asks_for_help(punycode.decode_pieces(query).trim()) { return help }
+  if plot_asked_for(cemetery, query) is some(plot) { return describe_plot(cemetery, plot) }
 
   found = cemetery.search(cemetery.readings(query))
   match found.shown {
@@ -94,6 +101,16 @@ fn body(cemetery: Directory, query: Str) -> Text {
     [person] => describe_person(cemetery, person)
     else => list_candidates(found)
   }
+}
+
+fn asks_for_help(query: Str) -> Bool { query is "" | "?" or query.equals_no_case_ascii("help") }
+
+fn plot_asked_for(cemetery: Directory, query: Str) -> read Plot? {
+  for spelled in search.spellings(query) {
+    if cemetery.plot(spelled) is some(plot) { return plot }
+  }
+
+  none
 }
 
 fn describe_person(cemetery: Directory, person: Person) -> Text {
@@ -236,8 +253,10 @@ spec fn expected_answer(cemetery: Directory, query: Str) -> [u8] {
 }
 
 spec fn expected_body(cemetery: Directory, query: Str) -> [u8] {
-  if query is "" | "?" or query.equals_no_case_ascii("help") { return help.bytes }
+  decoded = punycode.decode_pieces(query)
+  if decoded.trim() is "" | "?" or decoded.trim().equals_no_case_ascii("help") { return help.bytes }
   if cemetery.plot(query) is some(plot) { return expected_for_plot(cemetery, plot) }
+  if cemetery.plot(decoded) is some(plot) { return expected_for_plot(cemetery, plot) }
   expected_for_search(cemetery, cemetery.all_matching(cemetery.readings(query)))
 }
 

@@ -1,6 +1,7 @@
 // Works out the ways in which a search can be read. It finds everyone whom any of them finds.
 import unicode
 import ./dates { PartialDate }
+import ./punycode
 import ./records { Plot }
 import ./spelling
 
@@ -17,8 +18,18 @@ pub fn readings(query: Str, plots: Map<Text, Plot>) -> List<Reading> {
   claim result.has(Reading { words: spelling.words(query) })
 
   var all: List<Reading> = [Reading { words: spelling.words(query) }]
-  for reading in readings_by_pieces(query, plots) { all.push_unique(reading) }
+  for spelled in spellings(query) {
+    for reading in readings_by_pieces(spelled, plots) { all.push_unique(reading) }
+  }
+
   all
+}
+
+// Returns the query as it was sent, and then decoded if it has punycode. The first is kept since a
+// name or a plot in the file could itself look like punycode, and must still be found.
+pub fn spellings(query: Str) -> List<Text> {
+  decoded = punycode.decode_pieces(query)
+  if decoded == query { [decoded] } else { [copy query, decoded] }
 }
 
 // Reads the dates in a query, and at each of its spaces, tries the rest as a plot's number.

@@ -22,9 +22,12 @@ fn plots_with(number: Str) -> Map<Text, Plot> {
 
 test "any spelling that finds a plot can end a search" (name: Text, before: Text, after: Text) {
   number = "{before}7{after}"
-  found = readings("{name} Lee {number}", plots_with(number))
+  found = readings_by_pieces("{name} Lee {number}", plots_with(number))
   expect found.filter_map(reading => reading.plot) == [spelling.plot_key(number)]
 }
 
 expect readings("Lee - - A - 1 -", plots_with("A-1"))
   == [Reading { words: ["lee", "a", "1"] }, Reading { words: ["lee"], plot: "a-1" }]
+
+expect readings("xn--zo-ija 7", plots_with("7")).filter(reading => reading.plot == "7")
+  == [Reading { words: ["xn", "zo", "ija"], plot: "7" }, Reading { words: ["zoe"], plot: "7" }]

@@ -77,6 +77,8 @@ fn check_floods(port: net.Port) {
     ("j s {"- ".repeat(250)}A-0", everyone),
     ("{"j s ".repeat(126)}A-0", everyone),
     ("1 ".repeat(256), "No match"),
+    ("xn--john- xn--smith- xn--A-0-", everyone),
+    ("xn--976c{"a".repeat(500)}", "No match"),  // 501 ligatures, each of which is four words
     ("smith 1950-03-02 A-0", "it shows 50 of {people_count / 100} people"),
     (many_days, "it shows 50 of {people_count / 100} people"),
   ]
