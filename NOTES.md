@@ -55,5 +55,5 @@
 - A search is broad if it has to look at over 5,000 people. Each way of reading it looks at those
   who have its rarest word, year or plot, once for each of its months and days. A broad search waits
   in line with others, and addresses take turns. After 30 seconds, it's told that the server is busy.
-  A query whose punycode decodes to over 512 bytes waits in that line too.
+  Any query of over 200 bytes, once its punycode is decoded, waits in that line too.
 - Queries aren't logged.

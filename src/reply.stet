@@ -12,7 +12,8 @@ import ./spelling
 
 const value_column = 13
 
-const max_quick_size = 512  // in bytes
+// In bytes. That's enough for any name or plot's number in a file.
+const max_quick_size = 200
 
 // The most deeds that a person's record lists, and their row among candidates.
 const max_deeds_in_record = 200
@@ -45,8 +46,8 @@ pub fn answer(cemetery: Directory, line: [u8]) -> Text {
 pub fn is_broad_search(cemetery: Directory, line: [u8]) -> Bool {
   query = line.utf8() else return false
 
-  // Punycode can pack in more text than a line may have, and then even reading it is slow.
-  if punycode.decode_pieces(query).size > max_quick_size { return true }
+  // Just finding the readings of a long query can be slow, and punycode can pack in four lines.
+  if punycode.decode_pieces(query.trim()).size > max_quick_size { return true }
   plot_asked_for(cemetery, query) is none and cemetery.search_cost(cemetery.readings(query)) > 5000
 }
 

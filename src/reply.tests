@@ -334,3 +334,42 @@ test "any line gets plain text" (entries: List<Entry>, bytes: List<u8>, text: Te
   cemetery = directory_of(entries)
   expect is_plain_text(answer(cemetery, bytes)) and is_plain_text(answer(cemetery, text))
 }
+
+test "a query is broad by its length, or by the work of all of its readings" {
+  entry = Entry {
+    first_name: :ann,
+    surname: :lee,
+    born: none,
+    died: :year_1901,
+    dead: none,
+    grave: none,
+    deed: 1,
+  }
+
+  cemetery = directory_of(List.filled(5001, entry) + [Entry { ..entry, surname: :li, deed: 2 }])
+  for query in [
+    "lee",
+    "1901-06",
+    "lee A-1",
+    "xn--lee-",
+    "xn--976c{"a".repeat(66)}",
+    "x".repeat(201),
+  ] {
+    expect is_broad_search(cemetery, query)
+  }
+
+  for query in [
+    "A-1",
+    "xn--A-1-",
+    "lee A-2",
+    "li A-1",
+    "lee 1902-06",
+    "x".repeat(200).pad_end(512),
+  ] {
+    expect not is_broad_search(cemetery, query)
+  }
+
+  smaller = directory_of(List.filled(3000, entry))
+  expect not is_broad_search(smaller, "lee 1901-06")
+  expect is_broad_search(smaller, "lee 1901-06 1901-07")
+}

@@ -77,8 +77,9 @@ fn check_floods(port: net.Port) {
     ("j s {"- ".repeat(250)}A-0", everyone),
     ("{"j s ".repeat(126)}A-0", everyone),
     ("1 ".repeat(256), "No match"),
+    ("{"\u{fdfa}".repeat(168)} xn--a-", "No match"),  // Each of these ligatures is four words.
     ("xn--john- xn--smith- xn--A-0-", everyone),
-    ("xn--976c{"a".repeat(500)}", "No match"),  // 501 ligatures, each of which is four words
+    ("xn--976c{"a".repeat(500)}", "No match"),  // That's 501 of them.
     ("smith 1950-03-02 A-0", "it shows 50 of {people_count / 100} people"),
     (many_days, "it shows 50 of {people_count / 100} people"),
   ]
