@@ -259,14 +259,25 @@ pub fn Directory.search_cost(self, readings: [Reading]) -> Int {
 }
 
 fn move_to_front(found: [Size], favored: [Size]) -> List<Size> {
-  proved require index.is_ascending(favored)
+  proved require index.is_ascending(found), index.is_ascending(favored)
   claim result == found.filter(at => favored.has(at)) + found.filter(at => not favored.has(at))
   claim result.size == found.size
   claim every at: Size { result.has(at) == found.has(at) }
 
-  var front = List<Size>(), back = List<Size>()
-  for at in found {
-    if index.is_among(at, favored) { front.push(at) } else { back.push(at) }
+  var front = List<Size>(), back = List<Size>(), passed = 0
+  for next, at in found {
+    invariant 0 <= passed <= favored.size
+    invariant if passed > 0 { next > 0 and favored[passed - 1] < found[next - 1] }
+    invariant front == found[..next].filter(done => favored.has(done))
+    invariant back == found[..next].filter(done => not favored.has(done))
+
+    while passed < favored.size and favored[passed] < at {
+      invariant 0 <= passed <= favored.size and if passed > 0 { favored[passed - 1] < at }
+
+      passed += 1
+    }
+
+    if favored.get(passed) == at { front.push(at) } else { back.push(at) }
   }
 
   front + back
