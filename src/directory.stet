@@ -45,6 +45,7 @@ pub spec fn Listing.is_of(self, found: [Person], limit: Int) -> Bool {
 pub fn Directory.new(public: PublicRecords) -> Directory {
   claim result.cemetery == public.cemetery
   claim is_permutation(result.people, public.people)
+  claim every person in public.people { result.lists(person) }
 
   // People of one year, or of none, stay in the file's order.
   claim keeps_ties(result.people, public.people, comes_before)
@@ -141,7 +142,13 @@ pub fn Directory.holders_of(self, plot: Plot) -> Listing {
   list(@people, @by_deed.with_key(key), max_in_plot)
 }
 
-pub fn Directory.readings(self, query: Str) -> List<Reading> { search.readings(query, @plots) }
+pub fn Directory.readings(self, query: Str) -> List<Reading> {
+  claim any reading in result {
+    reading.words == spelling.words(query) and reading.dates.size == 0 and reading.plot is none
+  }
+
+  search.readings(query, @plots)
+}
 
 // Finds the people whom any of these readings finds.
 pub fn Directory.search(self, readings: [Reading]) -> Listing {
@@ -301,21 +308,50 @@ pub spec fn Directory.all_holders_of(self, key: Text) -> [Person] {
 }
 
 pub spec fn Directory.all_matching(self, readings: [Reading]) -> [Person] {
+  // Nobody is missed by a reading that has their name, and no date or plot but their own.
+  claim every person in @people {
+    if any reading in readings { describes(reading, person) } { result.has(person) }
+  }
+
+  prove every person in @people {
+    every reading in readings {
+      if describes(reading, person) { fits(person, reading) }
+    }
+  }
+
+  prove every person in @people {
+    if any reading in readings { describes(reading, person) } { is_match(person, readings) }
+  }
+
   @people.filter(person => is_match(person, readings) and is_exact(person, readings))
     + @people.filter(person => is_match(person, readings) and not is_exact(person, readings))
 }
 
+pub spec fn Directory.lists(self, person: Person) -> Bool { @people.has(person) }
+
+pub spec fn describes(reading: Reading, person: Person) -> Bool {
+  reading.words.size > 0
+    and reading.words == spelling.words(person.name)
+    and (every date in reading.dates {
+      person.born == date or person.died == date or person.interment?.date == date
+    })
+    and fits_plot(person, reading.plot)
+}
+
 spec fn is_match(person: Person, readings: [Reading]) -> Bool {
+  opaque
   any reading in readings { fits(person, reading) }
 }
 
 spec fn is_exact(person: Person, readings: [Reading]) -> Bool {
+  opaque
   any reading in readings {
     fits(person, reading) and has_whole_name(person, whole_name_key(reading.words))
   }
 }
 
 spec fn fits(person: Person, reading: Reading) -> Bool {
+  opaque
   reading.words.size + reading.dates.size > 0
     and (every word in reading.words { has_term(person, word) })
     and (every date in reading.dates { fits_date(person, date) })
@@ -367,7 +403,8 @@ spec fn are_positions_of(found: [Size], people: [Person], passes: fn(Person) -> 
 
 // Looking up the ascending positions of those who pass a test is the same as filtering by it.
 proof fn positions_select(people: [Person], found: [Size], passes: fn(Person) -> Bool) {
-  require are_positions_of(found, people, passes)
+  require index.is_ascending(found), every at in found { at < people.size }
+  require every at, person in people { found.has(at) == passes(person) }
   claim found.map(at => people[at]) == people.filter(passes)
 
   if people.size > 0 {

@@ -78,7 +78,10 @@ pub proof fn the_dead_are_found(all: Records, person: Person, today: time.Date) 
   require spelling.words(person.name).size > 0  // as records.parse ensures
 
   spec cemetery = Directory.new(privacy.publish(all, today))
-  claim cemetery.all_matching(cemetery.readings(person.name)).has(person)
+  claim if cemetery.readings(person.name) returns readings {
+    cemetery.all_matching(readings).has(person)
+  }
+
   claim if person.interment is some(interment) {
     cemetery.all_buried_at(spelling.plot_key(interment.plot)).has(person)
   }
@@ -86,6 +89,29 @@ pub proof fn the_dead_are_found(all: Records, person: Person, today: time.Date) 
   claim every number in person.deeds {
     cemetery.all_holders_of(spelling.plot_key(number)).has(person)
   }
+
+  prove privacy.publish(all, today).people.has(person)
+  prove cemetery.lists(person)
+  prove if cemetery.readings(person.name) returns readings {
+    any reading in readings { directory.describes(reading, person) }
+  }
+}
+
+// They're also found by any reading that has their name, and no date or plot but their own.
+pub proof fn asking_again_finds_them(
+  all: Records,
+  person: Person,
+  today: time.Date,
+  readings: [search.Reading],
+) {
+  require all.people.has(person), privacy.is_recorded_dead(person, today)
+  require any reading in readings { directory.describes(reading, person) }
+
+  spec cemetery = Directory.new(privacy.publish(all, today))
+  claim cemetery.all_matching(readings).has(person)
+
+  prove privacy.publish(all, today).people.has(person)
+  prove cemetery.lists(person)
 }
 
 pub fn refusal(reason: Str) -> Text { "% Error: {reason}.\r\n" }
