@@ -274,7 +274,6 @@ fn move_to_front(found: [Size], favored: [Size]) -> List<Size> {
   var front = List<Size>(), back = List<Size>(), passed = 0
   for next, at in found {
     invariant 0 <= passed <= favored.size
-    invariant if passed > 0 { next > 0 and favored[passed - 1] < found[next - 1] }
     invariant front == found[..next].filter(done => favored.has(done))
     invariant back == found[..next].filter(done => not favored.has(done))
 

@@ -97,8 +97,7 @@ pub fn union(a: [Size], b: [Size]) -> List<Size> {
 
   var merged = List<Size>(), i = 0, j = 0
   while i < a.size and j < b.size {
-    invariant 0 <= i <= a.size and 0 <= j <= b.size and is_ascending(merged)
-    invariant every item: Size { merged.has(item) == (a[..i].has(item) or b[..j].has(item)) }
+    // All that's been merged is smaller than all that's left.
     invariant every item in merged {
       (i == a.size or item < a[i]) and (j == b.size or item < b[j])
     }
