@@ -40,7 +40,7 @@
 - A date or a plot is no part of an exact name. If a query has several readings, a name is exact if
   it's so in a reading that finds that person.
 - A query with punycode is also read as it was sent, so that rules 2 and 8 hold for a name or a plot
-  that looks like punycode in the file. If both forms are a plot's number, the one that was sent wins.
+  that looks like punycode in the file. If both forms are plots, it gets the one as sent.
 - Any of Unicode's white space, such as a tab, counts as a space in a query.
 - Apart from exact names, people are listed by year of death, or else of burial, and then in the
   file's order. Those with neither year come last.
@@ -54,6 +54,6 @@
   up, to make room for a new one.
 - A search is broad if it has to look at over 5,000 people. Each way of reading it looks at those
   who have its rarest word, year or plot, once for each of its months and days. A broad search waits
-  in line with others, and addresses take turns. After 30 seconds, it's told that the server is busy.
-  Any query of over 200 bytes, once its punycode is decoded, waits in that line too.
+  in line with others, and addresses take turns. After 30 seconds, it's told that the server is
+  busy. Any query of over 200 bytes, once its punycode is decoded, waits in that line too.
 - Queries aren't logged.

@@ -71,26 +71,30 @@ doesn't record a death by itself, so the person is treated as living, and their 
 To record a true death on one of those days, add `"dead": true` or the interment.
 
 With a million people, it starts in about 6 seconds and uses under 1 GB, and the slowest search
-that was tried took about 0.1 seconds.
+that was tried took about 0.15 seconds.
 
 ## What's proved
-The proofs cover the calls that return, so they don't rule out a panic. They take the splitting of a
-text into words, initials and plot numbers as given, whatever it does. The numbers in brackets are
-the rules in NOTES.md.
+The proofs cover the calls that return, so they don't rule out a panic. They take as given,
+whatever it does, the decoding of punycode and the splitting of a text into words, initials, dates
+and plot numbers, which makes a query's *readings*. The numbers in brackets are the rules in
+NOTES.md.
 
 - **The living leave no trace (1).** Exactly those who are recorded as dead, by the rule above and
   to the day, are published. Removing anyone else from the decoded file, even someone whose death is
-  in doubt, changes no byte of the answer to any query. The day is the clock's date in UTC at the
-  start.
+  in doubt or only a filler, changes no byte of the answer to any query. The day is the clock's date
+  in UTC at the start.
 - **The dead are found (2).** Each is among the matches for their own name, and among the people of
   their grave's plot and of each plot that they held. Every plot is found by its number. A list may
   still be cut before it reaches them, and a name isn't searched for if it's `help` or a plot's
   number.
+- **Asking again finds them (8).** A reading that has someone's name, and no date or plot but their
+  own, has them among its matches. That a name typed with a date or a plot is read that way is only
+  tested, and it isn't if the whole query is a plot's number.
 - **Lists have the right people, in order (2, 3).** A search finds exactly the published people who
-  have all of its terms, and a plot exactly those who are buried there or held it. No entry of the
-  file is in a list twice. They're ordered by year of death, or else of burial, with the undated
-  last and ties in the file's order, and a search puts exact names first. What counts as an exact
-  name is only tested.
+  fit all the words, the dates and the plot of one of its readings, and a plot exactly those who are
+  buried there or held it. No entry of the file is in a list twice. They're ordered by year of
+  death, or else of burial, with the undated last and ties in the file's order, and a search puts
+  exact names first. What counts as an exact name is only tested.
 - **The server never picks for you (3).** A search gets one person's record only if nobody else
   matches. If several do, it gets their number, and a row for each of the first 50.
 - **A cut list says so (4).** An answer has the notice, with the true total, exactly when a list has
@@ -112,6 +116,8 @@ which ends just that connection.
 - Decoding the JSON and its dates, including refusing a file that's cut off.
 - How a name, a query or a plot's number is split into words and initials. Every letter is tried in
   both cases, and every symbol beside a number.
+- Which readings a query has, apart from that its plain words are always one.
+- Decoding punycode, which is tried on the RFC's samples and against an encoder.
 - The layout of one person's record, row or entry, including that it has their own dates and plot,
   and that an answer is plain text. Answers are compared with a plain model, on generated cemeteries
   and on one whose lists are cut.
@@ -120,8 +126,10 @@ which ends just that connection.
   has to come within half a second behind a burst of 3,000 slow clients, when slow clients have
   every slot, even ones that keep sending after their line, and beside 200 that trickle at a
   server with 300,000 people.
-- That a plot or a narrow search is answered as quickly behind 100 searches that match everyone.
-- That the connection closes, and that the log has neither a query nor a living person's name.
+- Rule 9, and which searches are broad. A plot or a narrow search has to be answered as quickly
+  behind 100 queries that match everyone, or that are full of dates, numbers or punycode.
+- That the connection closes, and that the log has the positions of doubtful entries and of those to
+  correct, and neither a query nor a living person's name.
 
 That addresses take turns at broad searches was only measured by hand. Behind 500 that each matched
 300,000 people, another took 40 ms from a different address, and 3.4 seconds from the same one.
