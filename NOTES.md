@@ -39,8 +39,9 @@
 - Part of a word doesn't match, apart from its initial. A hyphen separates words.
 - A date or a plot is no part of an exact name. If a query has several readings, a name is exact if
   it's so in a reading that finds that person.
-- A query with punycode is also read as it was sent, so that rules 2 and 8 hold for a name or a plot
-  that looks like punycode in the file. If both forms are plots, it gets the one as sent.
+- A search with punycode is also read as it was sent, so that rules 2 and 8 hold for a name or a
+  plot that looks like punycode in the file. If it's such a name or plot, then what it decodes to
+  isn't taken for `help` or for another plot.
 - Any of Unicode's white space, such as a tab, counts as a space in a query.
 - Apart from exact names, people are listed by year of death, or else of burial, and then in the
   file's order. Those with neither year come last.

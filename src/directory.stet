@@ -142,6 +142,10 @@ pub fn Directory.holders_of(self, plot: Plot) -> Listing {
   list(@people, @by_deed.with_key(key), max_in_plot)
 }
 
+pub fn Directory.has_name(self, name: Str) -> Bool {
+  not @by_whole_name.with_key(whole_name_key(spelling.words(name))).is_empty()
+}
+
 pub fn Directory.readings(self, query: Str) -> List<Reading> {
   claim any reading in result {
     reading.words == spelling.words(query) and reading.dates.size == 0 and reading.plot is none

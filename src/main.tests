@@ -309,6 +309,13 @@ test "a name or a plot in the file that looks like punycode is found as it's wri
   })
 }
 
+test "a name isn't lost by decoding to a call for help or a plot's number" with scenarios {
+  name = each("xn--", "xn--help-", "xn--a1-")
+  with_records(one_plot_with([buried(name, 1900)]), () => {
+    expect ask(name).contains("Name:        {name}\r\n")
+  })
+}
+
 test "a Cherokee name is found in either case" with scenarios {
   with_records(one_plot_with([buried("ᏍᏏᏉᏯ", 1843)]), () => {
     expect ask("ꮝꮟꮙꮿ").contains("Buried:      1843")

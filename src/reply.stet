@@ -48,7 +48,8 @@ pub fn is_broad_search(cemetery: Directory, line: [u8]) -> Bool {
 
   // Just finding the readings of a long query can be slow, and punycode can pack in four lines.
   if punycode.decode_pieces(query.trim()).size > max_quick_size { return true }
-  plot_asked_for(cemetery, query) is none and cemetery.search_cost(cemetery.readings(query)) > 5000
+  cemetery.plot(as_meant(cemetery, query)) is none
+    and cemetery.search_cost(cemetery.readings(query)) > 5000
 }
 
 // Removing someone who is treated as living from the file changes no byte of the answer to any
@@ -119,8 +120,9 @@ pub fn refusal(reason: Str) -> Text { "% Error: {reason}.\r\n" }
 fn body(cemetery: Directory, query: Str) -> Text {
   claim result == expected_body(cemetery, query)
 
-  if asks_for_help(punycode.decode_pieces(query).trim()) { return help }
-  if plot_asked_for(cemetery, query) is some(plot) { return describe_plot(cemetery, plot) }
+  meant = as_meant(cemetery, query)
+  if meant is "" | "?" or meant.equals_no_case_ascii("help") { return help }
+  if cemetery.plot(meant) is some(plot) { return describe_plot(cemetery, plot) }
 
   found = cemetery.search(cemetery.readings(query))
   match found.shown {
@@ -130,14 +132,14 @@ fn body(cemetery: Directory, query: Str) -> Text {
   }
 }
 
-fn asks_for_help(query: Str) -> Bool { query is "" | "?" or query.equals_no_case_ascii("help") }
-
-fn plot_asked_for(cemetery: Directory, query: Str) -> read Plot? {
-  for spelled in search.spellings(query) {
-    if cemetery.plot(spelled) is some(plot) { return plot }
+// Decodes a query's punycode, unless it's the file's own way of writing a plot's number or a name.
+fn as_meant(cemetery: Directory, query: Str) -> Text {
+  decoded = punycode.decode_pieces(query)
+  if decoded == query or cemetery.plot(query) is not none or cemetery.has_name(query) {
+    return copy query
   }
 
-  none
+  copy decoded.trim()
 }
 
 fn describe_person(cemetery: Directory, person: Person) -> Text {
@@ -280,10 +282,9 @@ spec fn expected_answer(cemetery: Directory, query: Str) -> [u8] {
 }
 
 spec fn expected_body(cemetery: Directory, query: Str) -> [u8] {
-  decoded = punycode.decode_pieces(query)
-  if decoded.trim() is "" | "?" or decoded.trim().equals_no_case_ascii("help") { return help.bytes }
-  if cemetery.plot(query) is some(plot) { return expected_for_plot(cemetery, plot) }
-  if cemetery.plot(decoded) is some(plot) { return expected_for_plot(cemetery, plot) }
+  meant = as_meant(cemetery, query)
+  if meant is "" | "?" or meant.equals_no_case_ascii("help") { return help.bytes }
+  if cemetery.plot(meant) is some(plot) { return expected_for_plot(cemetery, plot) }
   expected_for_search(cemetery, cemetery.all_matching(cemetery.readings(query)))
 }
 

@@ -271,7 +271,11 @@ test "any name and any plot number can be asked for as they're written" (
   cemetery = Directory.new(privacy.publish(all, time.Date { year: 2027, month: 1, day: 6 }))
 
   for query in [name, number] {
-    expect answer(cemetery, idn_client.as_sent(query)) == answer(cemetery, query)
+    // Once a text is encoded, nothing tells the punycode that it had from the client's.
+    if punycode.decode_pieces(query) == query {
+      expect answer(cemetery, idn_client.as_sent(query)) == answer(cemetery, query)
+    }
+
     if query.trim().equals_no_case_ascii("help") { continue }
     text = answer(cemetery, query)
     expect text.contains("{name}\r\nBorn:        unknown\r\nDied:        1901-07-14\r\n")

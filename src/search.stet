@@ -27,7 +27,7 @@ pub fn readings(query: Str, plots: Map<Text, Plot>) -> List<Reading> {
 
 // Returns the query as it was sent, and then decoded if it has punycode. The first is kept since a
 // name or a plot in the file could itself look like punycode, and must still be found.
-pub fn spellings(query: Str) -> List<Text> {
+fn spellings(query: Str) -> List<Text> {
   decoded = punycode.decode_pieces(query)
   if decoded == query { [decoded] } else { [copy query, decoded] }
 }
