@@ -1,15 +1,14 @@
 # Notes
 
 ## Open questions
-- **Does a birth in the future hide someone?** Here only a future death or burial does. A birth
-  that's mistyped as 2950 is a slip like any other, so it hides only a deed holder.
-- **Can an interment be a filler too?** Here any interment records a death, even one that's dated
-  1900-01-01 beside a `died` of 1900-01-01, unless the entry has a later birth. If the office's
-  system writes interments for graves that are only reserved, that would expose a living holder.
+- **What if a name in the file ends in `?`,** as a doubtful one may? Here asking for it as it's
+  shown gets the list of matches and near matches, whose row has their dates and plot. Their record
+  takes the name without its `?`.
 
 ## Rules that must always hold
 1. Nobody can learn anything about a living deed holder, not even from a count or a failed search,
-   even if their entry has a filler for a death, and even by asking for a name with a plot.
+   even if their entry has a filler for a death or a burial, and even by asking for a name with a
+   plot, or for near matches.
 2. If my relative is recorded as dead, asking for their name or their plot finds them, and gives
    their own dates and plot.
 3. When several people match, I get the candidates, and the server never picks one for me.
@@ -19,11 +18,16 @@
 7. A damaged file is refused whole, so no answer comes from part of one.
 8. If I ask again with a candidate's name and any date or plot in their row, they're among the
    matches.
-9. No form of query keeps other visitors waiting.
+9. No form of query keeps other visitors waiting, and nor does looking for near matches, even among
+   a million people.
+10. A near match is never passed off as a match: I never get someone's record for a search that they
+    don't match.
 
 ## Other rules
 - Only a person's own entry records their death. Great age doesn't count, and nor does sharing a
   name with someone who is buried.
+- A birth in the future is only a slip, so it hides only a deed holder.
+- A deed holder's interment that's dated with a filler doesn't record a death. One with no date does.
 - A filler is shown, ordered and searched for as any date is, if its entry is shown at all.
 - A plot with a living deed holder reads just as one with no holder does.
 - There are no contact details, in the file or in an answer, since a dead holder's address is often
@@ -43,8 +47,17 @@
   plot that looks like punycode in the file. If it's such a name or plot, then what it decodes to
   isn't taken for `help` or for another plot.
 - Any of Unicode's white space, such as a tab, counts as a space in a query.
-- Apart from exact names, people are listed by year of death, or else of burial, and then in the
-  file's order. Those with neither year come last.
+- A search that finds nobody gets those who are at most three differences away, and one that ends in
+  `?` gets them after its matches.
+- Apart from exact names and the number of differences, people are listed by year of death, or else
+  of burial, and then in the file's order. Those with neither year come last.
+- In counting differences, a letter is what a reader sees as one, as an initial is. Numbers, in any
+  script, are passed over in saying which words are first, last or neighbors.
+- Each word or year of a search has its own differences, even if it's repeated, and one word of a
+  record may serve several of them. A repeated month or day counts once.
+- Two slips may touch the same letters, as when a letter is added between two that were swapped.
+- A search ends in `?` if it does once its punycode is decoded, whatever spaces follow. The `?` is no
+  part of a date or of punycode before it.
 - "The future" is judged once, by the date in UTC when the server starts. So someone whose funeral
   is entered in advance is hidden until a start on or after that day.
 - A year before 1000 is a mistake in the file, and so is a field that README.md doesn't list.
@@ -57,4 +70,5 @@
   who have its rarest word, year or plot, once for each of its months and days. A broad search waits
   in line with others, and addresses take turns. After 30 seconds, it's told that the server is
   busy. Any query of over 200 bytes, once its punycode is decoded, waits in that line too.
+- Looking for near matches waits in a line of its own, in the same way.
 - Queries aren't logged.
