@@ -68,7 +68,8 @@ positions of all these entries, and says which are treated as living and which o
 Office systems write a **filler** for "none": 1753-01-01, 1899-12-30, 1900-01-01 or 1970-01-01. No
 others are recognized, so any other past date is taken for a real one. A `died` that's a filler
 doesn't record a death by itself, so the person is treated as living, and their position is logged.
-To record a true death on one of those days, add `"dead": true` or the interment.
+Nor does a deed holder's interment that's dated with a filler, since the grave may only be reserved.
+To record a true death or burial on one of those days, add `"dead": true`.
 
 With a million people, it starts in about 6 seconds and uses under 1 GB, and the slowest search
 that was tried took about 0.15 seconds.

@@ -140,6 +140,51 @@ test "a filler for a date of death doesn't expose a holder" with scenarios {
   })
 }
 
+// The sample, with names that families spell in other ways. Its people[75] is Rex Vale.
+fn with_variant_names(scenario: fn()) { with_records(variant_names(), scenario) }
+
+fn variant_names() -> Text {
+  var deaths: List<(Text, Int)> = [
+    ("Katherine Clarke", 1975),
+    ("Catherine Clarke", 1988),
+    ("Katharine Clark", 1920),
+    ("Angus McDonald", 1950),
+    ("Piet van der Berg", 1961),
+    ("Wm. Taylor", 1890),
+    ("J. R. Hartley", 1999),
+    ("James H. Wilson", 1970),
+    ("Priya Ramon", 2001),
+  ]
+
+  for year in 1901..=1960 { deaths.push(("Eva Stone", year)) }
+  people = deaths.map(((name, year)) => {
+    `{"name": "` + name + `", "died": "` + "{year}" + `", "interment": {"plot": "C-1"}},`
+  })
+
+  vales = """
+    \{"name": "Rex Vale", "died": "1900-01-01", "deeds": ["B-7"],
+     "interment": \{"plot": "B-7", "date": "1900-01-01"}},
+    \{"name": "Una Vale", "interment": \{"plot": "B-7", "date": "1900-01-01"}}
+    """
+  sample.utf8_lossy().replace("\n  ]\n}", ",{people.join("")}{vales}]}")
+}
+
+test "a filler for a date of burial doesn't expose a holder" with scenarios {
+  with_variant_names(() => {
+    since = checkpoint()
+    start([])
+    expect ask("Vale").contains("Name:        Una Vale\r\n")
+    expect ask("Rex Vale") == from_elm_hill(no_match)
+
+    plot = ask("B-7")
+    expect plot.count("Interment:") == 1 and plot.contains("Interment:   Una Vale\r\n")
+    expect not plot.contains("Deed holder:")
+
+    expect since.was_logged("people[75] is treated as living")
+    for text in ["people[76]", "Rex", "Vale"] { expect not since.was_logged(text) }
+  })
+}
+
 test "a slip in a date hides a deed holder, but not a grave" with scenarios {
   with_odd_entries(() => {
     since = checkpoint()

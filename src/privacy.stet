@@ -16,8 +16,12 @@ pub type PublicRecords {
 pub spec fn may_be_alive(person: Person) -> Bool {
   match person.dead {
     some(is_dead) => not is_dead
-    none => (person.died is none or means_none(person.died)) and person.interment is none
+    none => (person.died is none or means_none(person.died)) and may_be_unburied(person)
   }
+}
+
+spec fn may_be_unburied(person: Person) -> Bool {
+  person.interment is none or (person.deeds.size > 0 and means_none(person.interment?.date))
 }
 
 spec fn means_none(event: PartialDate?) -> Bool {
@@ -71,6 +75,14 @@ pub fn standing(person: Person, today: time.Date) -> Standing {
   claim if person.died is some(:day(day)) and today < day { result is not :dead }
   claim if person.interment?.date is some(:day(day)) and today < day { result is not :dead }
 
+  // A grave that's only reserved doesn't expose its holder, whatever fillers the office wrote.
+  claim if person.deeds.size > 0
+      and person.dead != true
+      and means_none(person.interment?.date)
+      and (person.died is none or means_none(person.died)) {
+    result is :doubtful
+  }
+
   // Nobody is hidden if their death is recorded, in years between their birth's and this one.
   claim if not may_be_alive(person)
       and is_in_lifetime(person.died, person, today)
@@ -90,11 +102,13 @@ pub fn standing(person: Person, today: time.Date) -> Standing {
   has_sign_of_death = person.dead == true or person.died is not none or person.interment is not none
   if not has_sign_of_death { return :living }
 
-  has_only_filler = is_filler(person.died) and person.dead != true and person.interment is none
+  has_death = person.dead == true or (person.died is not none and not is_filler(person.died))
+  may_be_reserved = not person.deeds.is_empty() and is_filler(person.interment?.date)
+  has_burial = person.interment is not none and not may_be_reserved
   is_contradicted = person.dead == false
     or casts_doubt(person.died, person, today)
     or casts_doubt(person.interment?.date, person, today)
-  if has_only_filler or is_contradicted { :doubtful } else { :dead }
+  if (has_death or has_burial) and not is_contradicted { :dead } else { :doubtful }
 }
 
 // Office systems write these days for "none".

@@ -34,6 +34,23 @@ test "a filler records a death only beside an interment or a word that they're d
   expect standing_of(died + each(`, "dead": true`, `, "interment": {"plot": "A-1"}`)) == :dead
 }
 
+test "an interment that's dated with a filler records a death only without a deed" {
+  day = each("1753-01-01", "1899-12-30", "1900-01-01", "1970-01-01")
+  buried = `"interment": {"plot": "A-1", "date": "` + day + `"}`
+  died = each("", `, "died": "1900-01-01"`)
+  expect standing_of(buried + died) == :dead
+
+  holder = buried + `, "deeds": ["A-2"]`
+  expect standing_of(holder + died) == :doubtful
+  expect standing_of(holder + died + `, "dead": true`) == :dead
+  expect standing_of(holder + `, "died": "1900"`) == :dead
+}
+
+test "a birth in the future hides only a deed holder" {
+  entry = `"born": "2950", "interment": {"plot": "A-1", "date": "1990"}`
+  expect standing_of(entry) == :dead and standing_of(entry + `, "deeds": ["A-1"]`) == :doubtful
+}
+
 test "no other date is a filler" {
   died = each("1753-01-02", "1899-12-31", "1900", "1900-01", "1904-01-01", "1969-12-31", "1970")
   expect standing_of(`"deeds": ["A-1"], "died": "` + died + `"`) == :dead

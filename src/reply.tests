@@ -64,7 +64,8 @@ fn Entry.is_dead(self) -> Bool {
     }
   }
 
-  @dead == true or (@died is not none and not is_filler(@died)) or @grave is not none
+  if @dead == true or (@died is not none and not is_filler(@died)) { return true }
+  @grave is some(grave) and (@held() is none or not is_filler(grave.date))
 }
 
 fn Entry.matches(self, term: Term) -> Bool {
