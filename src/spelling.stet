@@ -44,6 +44,9 @@ pub fn initial(word: Str) -> Text? {
   if is_number(word) { none } else { copy unicode.first_graphemes(word, 1) }
 }
 
+// A letter is what a reader sees as one, with any marks that it has.
+pub fn letters(word: Str) -> List<Str> { unicode.graphemes(word).list() }
+
 pub fn is_number(word: Str) -> Bool { word.bytes.all(byte => byte.is_digit()) }
 
 // Returns a key that's the same for every way of writing one plot's number.
