@@ -1,10 +1,14 @@
 // What visitors may know, arranged for looking things up.
+part near
+
 import ./dates { PartialDate }
 import ./index { Index }
+import ./names { Names }
 import ./privacy { PublicRecords }
 import ./search { Reading }
 import ./records { Label, Person, Plot }
 import ./spelling
+import ./tally { Tally }
 
 const max_candidates = 50
 
@@ -20,6 +24,7 @@ pub type Directory {
   by_deed: Index,
   by_term: Index,
   by_whole_name: Index,
+  names: Names,
 }
   claim every key, plot in @plots { spelling.plot_key(plot.number) == key }
   claim @people.sorted(comes_before)
@@ -72,7 +77,17 @@ pub fn Directory.new(public: PublicRecords) -> Directory {
   }
 
   plots = Map.of(public.plots, plot => (spelling.plot_key(plot.number), plot))
-  Directory { cemetery: public.cemetery, plots, people, by_grave, by_deed, by_term, by_whole_name }
+  names = Names.new(by_term)
+  Directory {
+    cemetery: public.cemetery,
+    plots,
+    people,
+    by_grave,
+    by_deed,
+    by_term,
+    by_whole_name,
+    names,
+  }
 }
 
 // People are listed by year of death, or else of burial, and those with neither come last.

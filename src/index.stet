@@ -33,6 +33,8 @@ pub fn Index.add(edit self, keys: [Text]) {
   }
 }
 
+pub fn Index.keys(self) -> List<Text> { @items_by_key.keys() }
+
 // Returns the items that have this key.
 pub fn Index.with_key(self, key: Str) -> [Size] {
   claim is_ascending(result) and every item in result { item < @size }

@@ -315,7 +315,8 @@ test "a name matches by whole words and initials, in any order" with scenarios {
       expect ask(query).contains("Name:        Mary Smith (née O'Brien)\r\n")
     }
 
-    for query in ["Mar Smith", "Mary Jones", "Mary Smith 1980", "*", "1"] {
+    expect nearest("Mar Smith") == ["Mary Smith (née O'Brien) 1991"]
+    for query in ["Ma Smith", "Mary Jones", "Mary Smith 1980", "*", "1"] {
       expect ask(query) == from_elm_hill(no_match)
     }
   })
@@ -454,6 +455,56 @@ test "a living holder can't be searched for, and isn't counted" with scenarios {
     }
 
     expect ask("John Smith").contains("% 2 people match.")
+  })
+}
+
+// Expects a whole list with this title, and returns each row's name and year of death.
+fn listed_below(title: Str, query: Str) -> List<Text> {
+  lines = ask(query).lines().map(line => copy line)
+  rows = lines[5..].map(row => row.split_text("  ").filter(cell => not cell.is_blank()))
+  expect lines[2] == "% {title}: {rows.size} in all. Ask again with a name as it's shown."
+  rows.map(cells => "{cells[0]} {cells[2].trim().first_bytes(4)}")
+}
+
+fn nearest(query: Str) -> List<Text> { listed_below("No match, but here are the nearest", query) }
+
+test "a search that finds nobody gets the nearest, by fewest slips and then by year"
+    with scenarios {
+  with_variant_names(() => {
+    expect ask("Catherine Clark") == from_elm_hill("""
+      % No match, but here are the nearest: 3 in all. Ask again with a name as it's shown.
+
+      Name              Born     Died  Buried   Plot  Deeds
+      Catherine Clarke  unknown  1988  unknown  C-1   -
+      Katharine Clark   unknown  1920  unknown  C-1   -
+      Katherine Clarke  unknown  1975  unknown  C-1   -
+      """)
+    expect ask("Katherine Clarke").contains("Name:        Katherine Clarke\r\n")
+    expect nearest("MacDonald") == ["Angus McDonald 1950"]
+    expect nearest("Mueller") == ["Zoë Müller unkn"]
+    for query in ["Zoa Muller", "Tailer"] { expect ask(query) == from_elm_hill(no_match) }
+  })
+}
+
+test "a near match has the plot and the numbers that were asked for" with scenarios {
+  with_variant_names(() => {
+    for query in ["Jon Smiht A-12", "Jon Smith 1980", "Jon Smith 1901-07"] {
+      expect nearest(query) == ["John Smith 1980"]
+    }
+
+    for query in ["Jon Smith B-7", "Jon Smith A-14", "Jon Smith 7"] {
+      expect ask(query) == from_elm_hill(no_match)
+    }
+  })
+}
+
+test "a long list of the nearest is cut short" with scenarios {
+  with_variant_names(() => {
+    lines = ask("Eva Stoner").lines().map(line => line.words().list().join(" "))
+    expect lines[2].starts_with("% No match, but here are the nearest: 60 in all.")
+    expect lines[5..]
+      == List.filled_by(50, at => "Eva Stone unknown {1901 + at} unknown C-1 -")
+        + ["", "% This list was cut short: it shows 50 of 60 people."]
   })
 }
 

@@ -124,9 +124,10 @@ fn body(cemetery: Directory, query: Str) -> Text {
   if meant is "" | "?" or meant.equals_no_case_ascii("help") { return help }
   if cemetery.plot(meant) is some(plot) { return describe_plot(cemetery, plot) }
 
-  found = cemetery.search(cemetery.readings(query))
+  readings = cemetery.readings(query)
+  found = cemetery.search(readings)
   match found.shown {
-    [] => no_match
+    [] => list_near("No match, but here are the nearest", cemetery.search_near(readings))
     [person] => describe_person(cemetery, person)
     else => list_candidates(found)
   }
@@ -177,6 +178,14 @@ fn deed_entry(cemetery: Directory, number: Str) -> Text {
 
 fn list_candidates(found: Listing) -> Text {
   "% {found.total} people match. Ask again with a fuller name, or add a date or a plot number.\n\n"
+    + candidate_table(found.shown)
+    + cut_short_notice(found.shown.size, found.total, "people")
+}
+
+// Even one person gets a table, since a record would pass for a match.
+fn list_near(title: Str, found: Listing) -> Text {
+  if found.total == 0 { return no_match }
+  "% {title}: {found.total} in all. Ask again with a name as it's shown.\n\n"
     + candidate_table(found.shown)
     + cut_short_notice(found.shown.size, found.total, "people")
 }

@@ -47,6 +47,10 @@ pub fn initial(word: Str) -> Text? {
 // A letter is what a reader sees as one, with any marks that it has.
 pub fn letters(word: Str) -> List<Str> { unicode.graphemes(word).list() }
 
+pub fn is_of_letters(word: Str) -> Bool { word.chars.any(char => unicode.is_letter(char)) }
+
+pub fn of_letters(all: [Text]) -> List<Text> { all.filter(word => is_of_letters(word)) }
+
 pub fn is_number(word: Str) -> Bool { word.bytes.all(byte => byte.is_digit()) }
 
 // Returns a key that's the same for every way of writing one plot's number.

@@ -1,0 +1,47 @@
+// Counts each person's differences from a search, one part of the search at a time. It works on
+// everyone at once, so that a part costs about a millisecond among a million people.
+
+pub const max_differences = 3
+
+// Counting stops here.
+pub const too_many = max_differences + 1
+
+pub type Count = u8 where it <= too_many
+
+// A person is a position in `counts`.
+pub type Tally { pub readonly counts: List<Count> }
+
+pub fn Tally.new(size: Size, count: Count) -> Tally { Tally { counts: List.filled(size, count) } }
+
+// Returns the tally in which everyone has this many more.
+pub fn Tally.plus(self, more: Count) -> Tally {
+  Tally { counts: @counts.map(count => min(count + more, too_many)) }
+}
+
+// Gives each of these people `more` than they had `before`, unless they already have fewer.
+pub fn Tally.allow(edit self, people: [Size], before: Tally, more: Count) {
+  for at in people { @counts[at] = min(@counts[at], before.counts[at] + more) }
+}
+
+// Returns the tally in which only these people are still in the running.
+pub fn Tally.only(self, people: [Size]) -> Tally {
+  var next = Tally.new(@counts.size, too_many)
+  next.allow(people, self, 0)
+  next
+}
+
+// Gives each person the lower of their two counts.
+pub fn Tally.keep_fewest(edit self, other: Tally) {
+  for at, count in other.counts { @counts[at] = min(@counts[at], count) }
+}
+
+pub fn Tally.has_nobody(self) -> Bool { @counts.all(count => count == too_many) }
+
+pub fn Tally.people_with(self, wanted: Count) -> List<Size> {
+  var people = List<Size>()
+  for at, count in @counts {
+    if count == wanted { people.push(at) }
+  }
+
+  people
+}
