@@ -64,20 +64,23 @@ pub fn Directory.new(public: PublicRecords) -> Directory {
   var by_deed = Index.new()
   var by_term = Index.new()
   var by_whole_name = Index.new()
+  var names = Names.new()
   for next, person in people {
     invariant is_index_of(by_grave, people[..next], is_buried_at)
     invariant is_index_of(by_deed, people[..next], holds_deed_to)
     invariant is_index_of(by_term, people[..next], has_term)
     invariant is_index_of(by_whole_name, people[..next], has_whole_name)
 
+    words = spelling.words(person.name)
     by_grave.add(grave_keys(person))
     by_deed.add(deed_keys(person))
     by_term.add(search_terms(person))
-    by_whole_name.add([whole_name_key(spelling.words(person.name))])
+    by_whole_name.add([whole_name_key(words)])
+    names.add(words)
   }
 
+  names.learn_words(by_term)
   plots = Map.of(public.plots, plot => (spelling.plot_key(plot.number), plot))
-  names = Names.new(by_term)
   Directory {
     cemetery: public.cemetery,
     plots,

@@ -486,6 +486,73 @@ test "a search that finds nobody gets the nearest, by fewest slips and then by y
   })
 }
 
+test "a word may be written as two or three, in the search or in the record" with scenarios {
+  with_variant_names(() => {
+    for query in ["Mc Donald", "Angus M C Donald"] {
+      expect nearest(query) == ["Angus McDonald 1950"]
+    }
+
+    for query in ["Vanderberg", "Vander Berg"] {
+      expect nearest(query) == ["Piet van der Berg 1961"]
+    }
+
+    expect nearest("Mary O Brien") == ["Mary Smith (née O'Brien) 1991"]
+    expect nearest("JR Hartley") == ["J. R. Hartley 1999"]
+
+    for query in [
+      "Pietvanderberg", "Vanberg", "Bergvander", "Vanderburg", "Mc Donnald", "Donald Mc",
+    ] {
+      expect ask(query) == from_elm_hill(no_match)
+    }
+  })
+}
+
+test "a short form is near its full name, and the reverse" with scenarios {
+  (short, full) = each(
+    ("Wm", "William"),
+    ("Thos", "Thomas"),
+    ("Jas", "James"),
+    ("Chas", "Charles"),
+    ("Geo", "George"),
+    ("Jno", "John"),
+    ("Robt", "Robert"),
+    ("Eliz", "Elizabeth"),
+    ("Margt", "Margaret"),
+  )
+  with_records(one_plot_with([buried("{short}. Lee", 1900), buried("{full} Orr", 1900)]), () => {
+    expect ask("{full} Lee").contains("nearest: 1 in all") and ask("{full} Lee").contains(" Lee ")
+    expect ask("{short} Orr").contains("nearest: 1 in all") and ask("{short} Orr").contains(" Orr ")
+  })
+}
+
+test "a short form has no slip besides" with scenarios {
+  with_variant_names(() => {
+    expect nearest("William Taylor") == ["Wm. Taylor 1890"]
+    for query in ["Wiliam Taylor", "Bill Taylor"] { expect ask(query) == from_elm_hill(no_match) }
+  })
+}
+
+test "a word may be only an initial in the record, or be lacking from its middle" with scenarios {
+  with_variant_names(() => {
+    for query in ["James Hartley", "James Robert Hartley"] {
+      expect nearest(query) == ["J. R. Hartley 1999"]
+    }
+
+    for query in ["Mary Jane Smith", "Mary Jane X Ann Smith"] {
+      expect nearest(query) == ["Mary Smith (née O'Brien) 1991"]
+    }
+
+    for query in [
+      "Jane Mary Smith",
+      "Mary Smith Jane",
+      "Mary Jane X Ann Lee Smith",
+      "Mabel Smith",
+    ] {
+      expect ask(query) == from_elm_hill(no_match)
+    }
+  })
+}
+
 test "a near match has the plot and the numbers that were asked for" with scenarios {
   with_variant_names(() => {
     for query in ["Jon Smiht A-12", "Jon Smith 1980", "Jon Smith 1901-07"] {

@@ -4,26 +4,108 @@ import ./slips { Vocabulary }
 import ./spelling
 import ./tally { Count, Tally }
 
-// What it takes to compare names, besides the directory's index of people by their terms.
-pub type Names { vocabulary: Vocabulary }
+// The most words that one word may be written as.
+const max_pieces = 3
 
-pub fn Names.new(by_term: Index) -> Names {
-  Names { vocabulary: Vocabulary.new(spelling.of_letters(by_term.keys())) }
+const short_forms: List<(Text, Text)> = [
+  ("wm", "william"),
+  ("thos", "thomas"),
+  ("jas", "james"),
+  ("chas", "charles"),
+  ("geo", "george"),
+  ("jno", "john"),
+  ("robt", "robert"),
+  ("eliz", "elizabeth"),
+  ("margt", "margaret"),
+]
+
+// What it takes to compare names, besides the directory's index of people by their terms. Each
+// person has the same position here as there.
+pub type Names {
+  vocabulary: Vocabulary = Vocabulary.new([]),
+  by_lone_initial: Index = Index.new(),
+  spaced: List<Text> = [],  // by `with_spaces`, to tell which words are neighbors
 }
+
+pub fn Names.new() -> Names { Names {} }
+
+// Adds the next person, who has these words in their name.
+pub fn Names.add(edit self, name: [Text]) {
+  words = spelling.of_letters(name)
+  @by_lone_initial.add(words.filter(word => spelling.is_one_letter(word)))
+  @spaced.push(with_spaces(words))
+}
+
+// Call this once everyone has been added.
+pub fn Names.learn_words(edit self, by_term: Index) {
+  @vocabulary = Vocabulary.new(spelling.of_letters(by_term.keys()))
+}
+
+fn with_spaces(words: [Text]) -> Text { " {words.join(" ")} " }
 
 // Adds to each person's count the fewest differences with which they have all of these words.
 pub fn Names.count(self, words: [Text], by_term: Index, take start: Tally) -> Tally {
-  var so_far = start
-  for word in words {
-    if so_far.has_nobody() { break }
+  // The first of these has counted all the words so far, the second all but one, and so on.
+  var recent: List<Tally> = [start]
+  for at, word in words {
+    if recent.all(counted => counted.has_nobody()) { break }
 
-    var next = so_far.only(by_term.with_key(word))
-    for (similar, slips) in @vocabulary.similar_to(word) {
-      next.allow(by_term.with_key(similar), so_far, Count(slips))
+    // A word in the middle may be lacking, and no other way of writing it takes fewer differences.
+    is_last = at == words.size - 1
+    is_in_middle = at > 0 and not is_last
+    var next = recent[0].plus(if is_in_middle { 1 } else { tally.too_many })
+    next.allow(by_term.with_key(word), recent[0], 0)
+    if not is_in_middle { @allow_other_spellings(edit next, recent[0], word, by_term) }
+
+    if not is_last and spelling.initial(word) is some(initial) {
+      next.allow(@by_lone_initial.with_key(initial), recent[0], 1)
     }
 
-    so_far = next
+    // With the word or two before it, this may be one word of the record.
+    for back in 1..recent.size {
+      next.allow(by_term.with_key(words[at - back..=at].join("")), recent[back], 1)
+    }
+
+    recent.insert(0, next)
+    recent.truncate(max_pieces)
   }
 
-  so_far
+  recent.remove(0)
+}
+
+fn Names.allow_other_spellings(self, edit next: Tally, before: Tally, word: Str, by_term: Index) {
+  for (similar, slips) in @vocabulary.similar_to(word) {
+    if slips > 0 { next.allow(by_term.with_key(similar), before, Count(slips)) }
+  }
+
+  for (short, full) in short_forms {
+    if word == short { next.allow(by_term.with_key(full), before, 1) }
+    if word == full { next.allow(by_term.with_key(short), before, 1) }
+  }
+
+  for pieces in ways_to_split(word, max_pieces, by_term) {
+    if pieces.size > 1 { next.allow(@with_neighbors(pieces, by_term), before, 1) }
+  }
+}
+
+// Returns the ways to write a word as at most this many terms, each of which someone has.
+fn ways_to_split(word: Str, most: Int, by_term: Index) -> List<List<Text>> {
+  var ways = List<List<Text>>()
+  if not by_term.with_key(word).is_empty() { ways.push([copy word]) }
+  if most == 1 { return ways }
+
+  for cut in 1..word.size {
+    first = word.slice(0, cut) else continue
+    if by_term.with_key(first).is_empty() { continue }
+    for rest in ways_to_split(word[cut..], most - 1, by_term) { ways.push([copy first] + rest) }
+  }
+
+  ways
+}
+
+// Returns the people whose names have these words side by side, in this order.
+fn Names.with_neighbors(self, words: [Text], by_term: Index) -> List<Size> {
+  rarest = words.min_by(word => by_term.with_key(word).size) else return []
+  wanted = with_spaces(words)
+  by_term.with_key(rarest).filter(at => @spaced[at].contains(wanted))
 }

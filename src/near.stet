@@ -17,7 +17,7 @@ pub fn Directory.search_near(self, readings: [Reading]) -> Listing {
 fn Directory.fewest_differences(self, readings: [Reading]) -> Tally {
   var fewest = Tally.new(@people.size, tally.too_many)
   for reading in readings {
-    if spelling.of_letters(reading.words).any(word => spelling.initial(word) != word) {
+    if spelling.of_letters(reading.words).any(word => not spelling.is_one_letter(word)) {
       fewest.keep_fewest(@differences(reading))
     }
   }

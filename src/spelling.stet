@@ -47,6 +47,8 @@ pub fn initial(word: Str) -> Text? {
 // A letter is what a reader sees as one, with any marks that it has.
 pub fn letters(word: Str) -> List<Str> { unicode.graphemes(word).list() }
 
+pub fn is_one_letter(word: Str) -> Bool { unicode.first_graphemes(word, 1) == word }
+
 pub fn is_of_letters(word: Str) -> Bool { word.chars.any(char => unicode.is_letter(char)) }
 
 pub fn of_letters(all: [Text]) -> List<Text> { all.filter(word => is_of_letters(word)) }
