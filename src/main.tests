@@ -390,9 +390,9 @@ test "a search is narrowed by a month or a day" with scenarios {
     }
 
     expect ask("Smith 1944-06-01").contains("Name:        John Albert Smith\r\n")
-    for query in ["John Smith 1980-03-03", "Müller 1980-03", "Smith 1980-3", "Smith/1980-03"] {
-      expect ask(query) == from_elm_hill(no_match)
-    }
+    expect nearest("John Smith 1980-03-03") == ["John Smith 1980"]
+    expect nearest("Müller 1980-03") == ["Zoë Müller unkn"]
+    for query in ["Smith 1980-3", "Smith/1980-03"] { expect ask(query) == from_elm_hill(no_match) }
   })
 }
 
@@ -560,6 +560,34 @@ test "a near match has the plot and the numbers that were asked for" with scenar
     }
 
     for query in ["Jon Smith B-7", "Jon Smith A-14", "Jon Smith 7"] {
+      expect ask(query) == from_elm_hill(no_match)
+    }
+  })
+}
+
+test "a date may be a year out, or be anything for someone who has no dates" with scenarios {
+  with_variant_names(() => {
+    expect nearest("Catherine Clark 1976") == ["Katherine Clarke 1975"]
+    for query in ["John Smith 1980-03-03", "John Smith 1979", "John Smith 1902-12", "Smith 1900"] {
+      expect nearest(query) == ["John Smith 1980"]
+    }
+
+    for query in ["Müller 1980", "Müller 0000"] { expect nearest(query) == ["Zoë Müller unkn"] }
+    for query in [
+      "Catharine Clark 1976",
+      "Smith 1983",
+      "Smith 1982-01",
+      "Müller 980",
+      "Müller 19800",
+    ] {
+      expect ask(query) == from_elm_hill(no_match)
+    }
+  })
+}
+
+test "a search without a word of two letters allows no differences" with scenarios {
+  with_variant_names(() => {
+    for query in ["A-1945", "J S 1979", "Z 1980", "1889", "J X R", "M C-1 1"] {
       expect ask(query) == from_elm_hill(no_match)
     }
   })

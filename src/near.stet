@@ -34,13 +34,30 @@ fn Directory.differences(self, reading: Reading) -> Tally {
   counted = @names.count(spelling.of_letters(reading.words), @by_term, counted)
   for number in reading.words.filter(word => not spelling.is_of_letters(word)) {
     if counted.has_nobody() { break }
-    counted = counted.only(@by_term.with_key(number))
+    fitting = @by_term.with_key(number)
+    counted = match as_year(number) {
+      some(year) => counted.only_or_forgiven(fitting, at => may_be_their_year(@people[at], year))
+      none => counted.only(fitting)
+    }
   }
 
   for date in reading.dates {
     if counted.has_nobody() { break }
-    counted = counted.only(@fitting(Reading { dates: [date] }))
+    fitting = @fitting(Reading { dates: [date] })
+    year = date.year_number()
+    counted = counted.only_or_forgiven(fitting, at => may_be_their_year(@people[at], year))
   }
 
   counted
+}
+
+fn as_year(number: Str) -> Int? {
+  if number.size == 4 { number.to_int() } else { none }
+}
+
+fn may_be_their_year(person: Person, year: Int) -> Bool {
+  own = own_dates(person)
+  own.all(date => date is none) or own.any(date => {
+    date is some(known) and (known.year_number() - year).abs() <= 1
+  })
 }

@@ -79,6 +79,29 @@ fn Entry.matches(self, term: Term) -> Bool {
   }
 }
 
+fn Entry.is_in(self, plot: PlotNumber?) -> Bool {
+  plot is none or @grave?.plot == plot or @held() == plot
+}
+
+// Returns none if something can't be forgiven. These names are too short for slips, and have no
+// other spellings, so src/directory.tests has a model of those.
+fn Entry.differences(self, terms: [Term]) -> Int? {
+  words = terms.filter(term => term is :word(_) | :initial(_))
+  if not words.any(term => term is :word(_)) { return none }
+  if not (@matches(words[0]) and @matches(words[words.size - 1])) { return none }
+
+  var count = words.count(term => not @matches(term))
+  years = [@born, @died, @grave?.date].filter_map(date => date?.year())
+  for at, term in terms {
+    :year(wanted) | :date(wanted) = term else continue
+    if @matches(term) or (term.typed().size > 4 and terms[..at].has(term)) { continue }
+    if not years.is_empty() and years.all(year => (year - wanted.year()).abs() > 1) { return none }
+    count += 1
+  }
+
+  count
+}
+
 fn Entry.is_named(self, terms: [Term]) -> Bool {
   words = terms.filter(term => term is :word(_) | :initial(_))
   words == [:word(@first_name), :word(@surname)] or words == [:word(@surname), :word(@first_name)]
@@ -153,13 +176,12 @@ fn check_search(entries: [Entry], terms: [Term], plot: PlotNumber? = none) {
   var query = terms.map(term => term.typed()).join(" ")
   if plot is some(number) { query.add(" a {number}") }
   text = unpadded_answer(entries, query)
-  found = listed(entries).filter(entry => {
-    terms.all(term => entry.matches(term))
-      and (plot is none or entry.grave?.plot == plot or entry.held() == plot)
-  })
+  in_plot = listed(entries).filter(entry => entry.is_in(plot))
+  found = in_plot.filter(entry => terms.all(term => entry.matches(term)))
+  near = [1, 2, 3].flat_map(count => in_plot.filter(entry => entry.differences(terms) == count))
 
   match found {
-    [] => expect text.contains("% No match.")
+    [] => check_near_list(text, "No match, but here are the nearest", near)
     [entry] => {
       grave = if entry.grave is some(known) {
         "{entry.burial()}Plot: A-{known.plot}"
@@ -178,6 +200,19 @@ fn check_search(entries: [Entry], terms: [Term], plot: PlotNumber? = none) {
       expect "{text}\n".ends_with("Plot Deeds\n{rows}{notice(50, found.size, "people")}")
     }
   }
+}
+
+fn check_near_list(text: Str, title: Str, people: [Entry]) {
+  if people.is_empty() {
+    expect text == "% Elm Hill\n\n% No match. Send \"help\" to see how to ask."
+    return
+  }
+
+  rows = people.first_items(50).map(entry => entry.row() + "\n").join("")
+  expect "{text}\n"
+    == "% Elm Hill\n\n"
+      + "% {title}: {people.size} in all. Ask again with a name as it's shown.\n\n"
+      + "Name Born Died Buried Plot Deeds\n{rows}{notice(50, people.size, "people")}"
 }
 
 fn check_plot(entries: [Entry], number: PlotNumber) {
@@ -237,6 +272,7 @@ test "a cut list leaves out whom the model does" {
   check_search(entries, [:word(:li), :word(:amy), :year(:year_1901)])
   check_search(entries, [:word(:li), :date(:day_1901), :word(:li)])
   check_search(entries, [:word(:ann), :word(:ann)], 2)
+  check_search(entries, [:word(:li), :word(:amy), :word(:ann), :word(:li), :year(:year_1902)])
 }
 
 // Unlike the proof, this covers the reading of the file.

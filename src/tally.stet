@@ -30,6 +30,18 @@ pub fn Tally.only(self, people: [Size]) -> Tally {
   next
 }
 
+// Is like `only`, except that others stay in the running, with one more, if they're forgiven.
+pub fn Tally.only_or_forgiven(self, people: [Size], is_forgiven: fn(Size) -> Bool) -> Tally {
+  var next = @only(people)
+  for at, count in @counts {
+    if count < max_differences and next.counts[at] == too_many and is_forgiven(at) {
+      next.counts[at] = count + 1
+    }
+  }
+
+  next
+}
+
 // Gives each person the lower of their two counts.
 pub fn Tally.keep_fewest(edit self, other: Tally) {
   for at, count in other.counts { @counts[at] = min(@counts[at], count) }
