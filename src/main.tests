@@ -4,6 +4,8 @@ import tasks
 import server/scenarios {
   checkpoint, close, move_clock, run_command, send_sigterm, start, wait, write_bytes,
 }
+import ./idn_client
+import ./reply
 
 const sample: [u8] = embed "../sample/elm-hill.json"
 
@@ -593,6 +595,67 @@ test "a search without a word of two letters allows no differences" with scenari
   })
 }
 
+fn matching_and_near(query: Str) -> List<Text> { listed_below("Matches and near matches", query) }
+
+test "a search that ends in ? gets those who match, and then those who are near" with scenarios {
+  with_variant_names(() => {
+    expect matching_and_near("Katherine Clarke?")
+      == ["Katherine Clarke 1975", "Catherine Clarke 1988", "Katharine Clark 1920"]
+    expect matching_and_near("Eva Stone 1955?")
+      == ["Eva Stone 1955", "Eva Stone 1954", "Eva Stone 1956"]
+    expect matching_and_near("John Smith?") == ["John Smith 1980", "John Albert Smith 1944"]
+    expect matching_and_near("Catherine Clark?") == nearest("Catherine Clark")
+    for query in ["Hartley?", "Hartley ?? \u{a0}", "J R?", "1999?"] {
+      expect matching_and_near(query) == ["J. R. Hartley 1999"]
+    }
+
+    expect ask("A-12?") == ask("A-12") and ask("Hart?ley?") == ask("Hart ley?")
+    expect ask("?Hartley") == ask("Hartley")
+    for query in ["Nobody?", "??", "help?"] { expect ask(query) == from_elm_hill(no_match) }
+  })
+}
+
+test "a ? may follow a date, a plot or punycode, or be inside the punycode" with scenarios {
+  with_variant_names(() => {
+    for query in ["John Smith 1980-03-02?", "1980-03?", "John Smith A-12?"] {
+      expect matching_and_near(query) == ["John Smith 1980"]
+    }
+
+    for query in ["xn--mller-kva?", idn_client.as_sent("Müller?")] {
+      expect matching_and_near(query) == ["Zoë Müller unkn"]
+    }
+  })
+}
+
+test "a name in the file that ends in ? still gets its dates and plot" with scenarios {
+  with_records(one_plot_with([buried("Ann Lee?", 1900)]), () => {
+    expect candidates("Ann Lee?") == ["Ann Lee? unknown unknown 1900 A-1 -"]
+    expect ask("Ann Lee").contains("Name:        Ann Lee?\r\n")
+  })
+}
+
+test "near matches say nothing of a living holder" {
+  everyone = records.parse(variant_names())
+  living = ["Priya Raman", "Rex Vale"]
+  people = everyone.people.filter(person => {
+    not living.has(person.name) and person.born?.year_number() != 1958
+  })
+
+  expect people.size == everyone.people.size - 3
+  today = time.Date { year: 2027, month: 1, day: 6 }
+  with_them = Directory.new(privacy.publish(everyone, today))
+  without = Directory.new(privacy.publish(records.Records { ..everyone, people }, today))
+
+  query = each("Priya Raman", "Priya Raman B-7", "Prija Raman B-7?", "John Smith 1959", "Rex Vale?")
+  answer = reply.answer(with_them, query)
+  expect answer == reply.answer(without, query)
+  if query == "Priya Raman" {
+    expect answer.contains("the nearest: 1 in all") and answer.contains("Priya Ramon")
+  } else {
+    expect answer == from_elm_hill(no_match)
+  }
+}
+
 test "a long list of the nearest is cut short" with scenarios {
   with_variant_names(() => {
     lines = ask("Eva Stoner").lines().map(line => line.words().list().join(" "))
@@ -653,7 +716,10 @@ test "only the first line is answered, and it may end in a bare LF" with scenari
 test "an empty query gets help, and one that isn't UTF-8 gets an error" with scenarios {
   with_server(() => {
     for query in ["", "?", "HELP"] { expect ask(query).contains("% Send one line") }
-    for example in ["Smith 1980-03-02", "Smith A-12"] { expect ask("help").contains(example) }
+    for example in ["Smith 1980-03-02", "Smith A-12", "near matches", "Smith?"] {
+      expect ask("help").contains(example)
+    }
+
     expect exchange([0x4d, 0xfc, '\r', '\n'])
       == "% Error: the query isn't UTF-8. Try it without accents.\r\n"
   })

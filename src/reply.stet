@@ -25,6 +25,8 @@ const help = """
   % To narrow a search, add a date of birth, death or burial, as in John Smith 1980,
   % John Smith 1980-03 or John Smith 1980-03-02. Or end it with a plot number, as in
   % John Smith A-12.
+  % If nobody matches, you get any near matches, such as other spellings of the name.
+  % To get them along with those who match, end the search with ?, as in John Smith?
 
   """
 
@@ -125,6 +127,10 @@ fn body(cemetery: Directory, query: Str) -> Text {
   if cemetery.plot(meant) is some(plot) { return describe_plot(cemetery, plot) }
 
   readings = cemetery.readings(query)
+  if search.asks_for_near(meant) {
+    return list_near("Matches and near matches", cemetery.search_near(readings))
+  }
+
   found = cemetery.search(readings)
   match found.shown {
     [] => list_near("No match, but here are the nearest", cemetery.search_near(readings))

@@ -178,8 +178,11 @@ fn check_search(entries: [Entry], terms: [Term], plot: PlotNumber? = none) {
   text = unpadded_answer(entries, query)
   in_plot = listed(entries).filter(entry => entry.is_in(plot))
   found = in_plot.filter(entry => terms.all(term => entry.matches(term)))
+  ranked =
+    found.filter(entry => entry.is_named(terms)) + found.filter(entry => not entry.is_named(terms))
   near = [1, 2, 3].flat_map(count => in_plot.filter(entry => entry.differences(terms) == count))
 
+  check_near_list(unpadded_answer(entries, "{query}?"), "Matches and near matches", ranked + near)
   match found {
     [] => check_near_list(text, "No match, but here are the nearest", near)
     [entry] => {
@@ -193,8 +196,6 @@ fn check_search(entries: [Entry], terms: [Term], plot: PlotNumber? = none) {
       expect text == "% Elm Hill\n\n{entry.block("Name")}{grave}{deeds}"
     }
     else => {
-      ranked = found.filter(entry => entry.is_named(terms))
-        + found.filter(entry => not entry.is_named(terms))
       rows = ranked.first_items(50).map(entry => entry.row() + "\n").join("")
       expect text.contains("% {found.size} people match.")
       expect "{text}\n".ends_with("Plot Deeds\n{rows}{notice(50, found.size, "people")}")
@@ -315,6 +316,15 @@ test "any name and any plot number can be asked for as they're written" (
 
     if query.trim().equals_no_case_ascii("help") { continue }
     text = answer(cemetery, query)
+
+    // Such a search gets a table, whose row has the same dates and plot.
+    if text.contains("\r\n% Matches and near matches: 1 in all.") {
+      expect unicode.trim(query).ends_with("?") and is_plain_text(text)
+      expect text.contains("\r\n{name} ")
+        and text.contains(" unknown  1901-07-14  unknown  {number} ")
+      continue
+    }
+
     expect text.contains("{name}\r\nBorn:        unknown\r\nDied:        1901-07-14\r\n")
     expect text.contains("Plot:        {number}\r\n") and is_plain_text(text)
   }

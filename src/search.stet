@@ -28,8 +28,17 @@ pub fn readings(query: Str, plots: Map<Text, Plot>) -> List<Reading> {
 // Returns the query as it was sent, and then decoded if it has punycode. The first is kept since a
 // name or a plot in the file could itself look like punycode, and must still be found.
 fn spellings(query: Str) -> List<Text> {
-  decoded = punycode.decode_pieces(query)
-  if decoded == query { [decoded] } else { [copy query, decoded] }
+  sent = without_question_mark(query)
+  decoded = without_question_mark(punycode.decode_pieces(sent))
+  if decoded == sent { [decoded] } else { [sent, decoded] }
+}
+
+// Takes a query whose punycode has been decoded.
+pub fn asks_for_near(query: Str) -> Bool { unicode.trim(query).ends_with("?") }
+
+// The mark would spoil a date or a piece of punycode before it.
+fn without_question_mark(query: Str) -> Text {
+  copy unicode.split_suffix_where(query, char => char == '?' or char.is_space()).0
 }
 
 // Reads the dates in a query, and at each of its spaces, tries the rest as a plot's number.
