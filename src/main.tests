@@ -792,6 +792,7 @@ test "a line may arrive in pieces, and one that's abandoned does no harm" with s
 test "clients that ask at once each get their own answer" with scenarios {
   with_server(() => {
     queries: List<Text> = ["A-12", "smith", "Priya", "x".repeat(600), "smith ".repeat(50) + "A-13"]
+      + ["Smyth", "Mary?", "smith ".repeat(50) + "1979"]
     alone = queries.map(query => ask(query))
     together = simulate(only: [], () => {
       tasks.map_index(queries.size, at => exchange("{queries[at]}\r\n", "client-{at}"))

@@ -41,16 +41,28 @@ pub fn answer(cemetery: Directory, line: [u8]) -> Text {
   claim if line.utf8() is some(query) { result == expected_answer(cemetery, query) }
 
   query = line.utf8() else return refusal("the query isn't UTF-8. Try it without accents")
-  "% {cemetery.cemetery}\n\n{body(cemetery, query.trim())}".replace("\n", "\r\n")
+  framed(cemetery, body(cemetery, query.trim()))
 }
 
-// Returns true if the answer to this line may take more than about half a millisecond.
+// Returns the same answer, or none if that would take looking for near matches.
+pub fn answer_without_near(cemetery: Directory, line: [u8]) -> Text? {
+  query = line.utf8() else return answer(cemetery, line)
+  framed(cemetery, try body_without_near(cemetery, query.trim()))
+}
+
+fn framed(cemetery: Directory, text: Str) -> Text {
+  "% {cemetery.cemetery}\n\n{text}".replace("\n", "\r\n")
+}
+
+// Returns true if `answer_without_near` may take more than about half a millisecond.
 pub fn is_broad_search(cemetery: Directory, line: [u8]) -> Bool {
   query = line.utf8() else return false
 
   // Just finding the readings of a long query can be slow, and punycode can pack in four lines.
   if punycode.decode_pieces(query.trim()).size > max_quick_size { return true }
-  cemetery.plot(as_meant(cemetery, query)) is none
+  meant = as_meant(cemetery, query)
+  cemetery.plot(meant) is none
+    and not search.asks_for_near(meant)
     and cemetery.search_cost(cemetery.readings(query)) > 5000
 }
 
@@ -122,18 +134,25 @@ pub fn refusal(reason: Str) -> Text { "% Error: {reason}.\r\n" }
 fn body(cemetery: Directory, query: Str) -> Text {
   claim result == expected_body(cemetery, query)
 
+  if body_without_near(cemetery, query) is some(text) { return text }
+
+  found = cemetery.search_near(cemetery.readings(query))
+  if search.asks_for_near(as_meant(cemetery, query)) {
+    list_near("Matches and near matches", found)
+  } else {
+    list_near("No match, but here are the nearest", found)
+  }
+}
+
+fn body_without_near(cemetery: Directory, query: Str) -> Text? {
   meant = as_meant(cemetery, query)
   if meant is "" | "?" or meant.equals_no_case_ascii("help") { return help }
   if cemetery.plot(meant) is some(plot) { return describe_plot(cemetery, plot) }
+  if search.asks_for_near(meant) { return none }
 
-  readings = cemetery.readings(query)
-  if search.asks_for_near(meant) {
-    return list_near("Matches and near matches", cemetery.search_near(readings))
-  }
-
-  found = cemetery.search(readings)
+  found = cemetery.search(cemetery.readings(query))
   match found.shown {
-    [] => list_near("No match, but here are the nearest", cemetery.search_near(readings))
+    [] => none
     [person] => describe_person(cemetery, person)
     else => list_candidates(found)
   }

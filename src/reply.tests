@@ -386,6 +386,15 @@ test "any line gets plain text" (entries: List<Entry>, bytes: List<u8>, text: Te
   expect is_plain_text(answer(cemetery, bytes)) and is_plain_text(answer(cemetery, text))
 }
 
+test "near matches are put off just when the answer needs them" (entries: List<Entry>, term: Term) {
+  cemetery = directory_of(entries)
+  for query in [term.typed(), "{term.typed()}?", "lee {term.typed()}", "A-1?", "?"] {
+    whole = answer(cemetery, query)
+    needs_near = whole.contains("% No match") or whole.contains("% Matches and near")
+    expect answer_without_near(cemetery, query) == if needs_near { none } else { some(whole) }
+  }
+}
+
 test "a query is broad by its length, or by the work of all of its readings" {
   entry = Entry {
     first_name: :ann,
@@ -415,6 +424,7 @@ test "a query is broad by its length, or by the work of all of its readings" {
     "lee A-2",
     "li A-1",
     "lee 1902-06",
+    "lee?",
     "x".repeat(200).pad_end(512),
   ] {
     expect not is_broad_search(cemetery, query)

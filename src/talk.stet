@@ -53,12 +53,22 @@ pub fn handle_connection(edit connection: listener.Connection, cemetery: Directo
 // hold memory at once. Addresses take turns. Returns none if the wait is too long, or is canceled.
 fn answer_in_turn(cemetery: Directory, line: [u8]) -> Text? {
   claim if result is some(answer) { answer == reply.answer(cemetery, line) }
-  claim if result is none { reply.is_broad_search(cemetery, line) }
+  claim if result is none {
+    reply.is_broad_search(cemetery, line) or reply.answer_without_near(cemetery, line) is none
+  }
 
-  if not reply.is_broad_search(cemetery, line) { return reply.answer(cemetery, line) }
-  try slots.run_when_free("broad searches", () => cores.count(), max_wait_for_turn, () => {
-    cores.compute(() => reply.answer(cemetery, line))
-  })
+  plain = if reply.is_broad_search(cemetery, line) {
+    try in_turn("broad searches", cores.count(), () => reply.answer_without_near(cemetery, line))
+  } else {
+    reply.answer_without_near(cemetery, line)
+  }
+
+  // Near matches have their own line, and leave a core free, so that a match doesn't wait for them.
+  plain else in_turn("near matches", max(cores.count() - 1, 1), () => reply.answer(cemetery, line))
+}
+
+fn in_turn<R: Copy + Owned>(queue: Str, at_once: Int, work: pure fn() -> R) -> R? {
+  try slots.run_when_free(queue, () => at_once, max_wait_for_turn, () => cores.compute(work))
 }
 
 // The listener calls this whenever a connection ends, unless handle_connection returned normally.

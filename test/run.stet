@@ -10,7 +10,7 @@ const people_count = 300_000
 
 // Everyone is a John Smith, which is the worst case for a search. Each has a plot of their own,
 // and a deed to A-0.
-fn cemetery_of(count: Size) -> Text {
+pub fn cemetery_of(count: Size) -> Text {
   var plots = List<Text>(), people = List<Text>()
   for at in 0..count {
     plots.push("\{\"number\": \"A-{at}\"}")
@@ -95,6 +95,29 @@ fn check_floods(port: net.Port) {
   }
 }
 
+// A flood of searches for near matches holds up no match, even a broad one, and is itself answered.
+pub fn check_near_floods(port: net.Port, count: Size) {
+  everyone = "it shows 50 of {count} people"
+  floods: List<(Text, Text)> = [
+    ("Jon Smiht", everyone),
+    ("john smith?", everyone),
+    ("johnsmith A-0", everyone),
+    ("Jon Smith 1951", "the nearest: {count / 100 * 3} in all"),
+    ("x".repeat(512), "No match."),
+  ]
+
+  alone = ask(port, "john smith", everyone)
+  for (query, expected) in floods {
+    flood = connect_many(port, 100)
+    for client in flood { client.add("{query}\r\n") }
+    expect_prompt_answer(port)
+    expect_prompt_answer(port, "smith 1907-03 A-7")
+    broad = ask(port, "john smith", everyone)
+    if broad > alone * 3 + 300ms { panic("a broad match took {broad}, against {alone}") }
+    for client in flood { expect_reply(client, expected) }
+  }
+}
+
 fn check_slow_clients(port: net.Port) {
   slow_clients = connect_many(port, 200)
   for _ in 0..5 {
@@ -159,7 +182,7 @@ fn keep_sending(clients: [net.Conn]) {
   }
 }
 
-fn with_server<E>(records: Str, port: net.Port, max_files: Int = 8192, check: fn() fails E) {
+pub fn with_server<E>(records: Str, port: net.Port, max_files: Int = 8192, check: fn() fails E) {
   program = Env.get("PROGRAM") else panic("PROGRAM isn't set")
   io.save("records.json", records)
   script = "ulimit -n {max_files}; exec \"$0\" --listen 127.0.0.1:{port} --records records.json"
@@ -181,6 +204,7 @@ fn main() {
 
     check_largest_queries(port)
     check_floods(port)
+    check_near_floods(port, people_count)
     check_slow_clients(port)
   })
 
