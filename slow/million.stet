@@ -7,5 +7,5 @@ import /test/run
 fn main() {
   port = settings.port("PORT") else panic("PORT isn't set")
   count = 1_000_000
-  run.with_server(run.cemetery_of(count), port, () => run.check_near_floods(port, count))
+  run.with_server(run.cemetery_of(count), port, () => run.check_near_floods(port, count, 100))
 }

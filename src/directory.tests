@@ -37,7 +37,7 @@ type Words = List<Word> where 1 <= it.size <= 6
 type Entry { name: Words, born: Year?, died: Year?, is_in_first_plot: Bool }
 
 // Someone who is born in a year is born in its July, and a search's months are Julys and Augusts.
-type Search { words: Words, year: Year?, month: (Year, Bool)?, has_plot: Bool }
+type Search { words: List<Word>, year: Year?, month: (Year, Bool)?, has_plot: Bool }
 
 fn Entry.words(self) -> List<Text> { @name.map(word => word.written()) }
 
@@ -105,6 +105,7 @@ fn Search.all_words(self) -> List<Text> {
 }
 
 fn Entry.differences(self, asked: Search) -> Int {
+  if asked.all_words().is_empty() and asked.month is none { return never_near }
   if asked.has_plot and not @is_in_first_plot { return never_near }
 
   var count = word_differences(letters_only(asked.all_words()), 0, letters_only(@words()))
@@ -180,6 +181,22 @@ test "those who are near are listed as the model does" (
   second: Search?,
 ) {
   _ = check_near(directory_of(entries), entries, [some(first), second].filter_map(asked => asked))
+}
+
+test "so they are if a search repeats its words" {
+  names: List<Words> = [
+    [:van, :berg],
+    [:vander, :berg],
+    [:vanderberg],
+    [:van, :der, :berg],
+    [:jr, :van],
+  ]
+  entries = names.map(name => Entry { name, born: none, died: none, is_in_first_plot: true })
+  repeated: List<Word> = each([:der], [:r], [:j, :r], [:der, :van], [:van, :van, :der])
+  words: List<Word> =
+    [Word.van].list() + repeated.repeat(each(2..7)) + each([:berg], [:van, :der, :berg])
+  asked = Search { words, year: none, month: none, has_plot: false }
+  _ = check_near(directory_of(entries), entries, [asked])
 }
 
 // Names are often runs of `Word.all`, so that van, der and berg are neighbors.

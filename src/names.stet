@@ -45,14 +45,25 @@ fn with_spaces(words: [Text]) -> Text { " {words.join(" ")} " }
 
 // Adds to each person's count the fewest differences with which they have all of these words.
 pub fn Names.count(self, words: [Text], by_term: Index, take start: Tally) -> Tally {
+  var times_unjoined = Map<Text, Int>()
+
   // The first of these has counted all the words so far, the second all but one, and so on.
   var recent: List<Tally> = [start]
   for at, word in words {
     if recent.all(counted => counted.has_nobody()) { break }
 
-    // A word in the middle may be lacking, and no other way of writing it takes fewer differences.
+    // Whoever lacks a word that's repeated is soon out of the running, and the rest all have it.
     is_last = at == words.size - 1
     is_in_middle = at > 0 and not is_last
+    if is_in_middle and not can_be_joined(words, at, by_term) {
+      times_unjoined.increment(word)
+      if times_unjoined[word] > tally.too_many {
+        recent.truncate(1)
+        continue
+      }
+    }
+
+    // A word in the middle may be lacking, and no other way of writing it takes fewer differences.
     var next = recent[0].plus(if is_in_middle { 1 } else { tally.too_many })
     next.allow(by_term.with_key(word), recent[0], 0)
     if not is_in_middle { @allow_other_spellings(edit next, recent[0], word, by_term) }
@@ -71,6 +82,18 @@ pub fn Names.count(self, words: [Text], by_term: Index, take start: Tally) -> Ta
   }
 
   recent.remove(0)
+}
+
+// Returns true if someone has a word that this one makes with its neighbors.
+fn can_be_joined(words: [Text], at: Size, by_term: Index) -> Bool {
+  for size in 2..=max_pieces {
+    for first in at - size + 1..=at {
+      pieces = words.slice(first, first + size) else continue
+      if not by_term.with_key(pieces.join("")).is_empty() { return true }
+    }
+  }
+
+  false
 }
 
 fn Names.allow_other_spellings(self, edit next: Tally, before: Tally, word: Str, by_term: Index) {

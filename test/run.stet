@@ -96,19 +96,20 @@ fn check_floods(port: net.Port) {
 }
 
 // A flood of searches for near matches holds up no match, even a broad one, and is itself answered.
-pub fn check_near_floods(port: net.Port, count: Size) {
+pub fn check_near_floods(port: net.Port, count: Size, flood_size: Size) {
   everyone = "it shows 50 of {count} people"
   floods: List<(Text, Text)> = [
     ("Jon Smiht", everyone),
     ("john smith?", everyone),
     ("johnsmith A-0", everyone),
     ("Jon Smith 1951", "the nearest: {count / 100 * 3} in all"),
+    ("john {"j s ".repeat(125)}A-0?", everyone),
     ("x".repeat(512), "No match."),
   ]
 
   alone = ask(port, "john smith", everyone)
   for (query, expected) in floods {
-    flood = connect_many(port, 100)
+    flood = connect_many(port, flood_size)
     for client in flood { client.add("{query}\r\n") }
     expect_prompt_answer(port)
     expect_prompt_answer(port, "smith 1907-03 A-7")
@@ -204,7 +205,7 @@ fn main() {
 
     check_largest_queries(port)
     check_floods(port)
-    check_near_floods(port, people_count)
+    check_near_floods(port, people_count, 50)
     check_slow_clients(port)
   })
 
