@@ -193,16 +193,7 @@ pub fn Directory.search(self, readings: [Reading]) -> Listing {
   // Exact names come first. Someone who is plain John Smith has no fuller name to ask for, so he
   // mustn't be crowded out by those who do.
   ranked = move_to_front(found, exact)
-  proof positions_select(
-    @people,
-    found.filter(at => exact.has(at)),
-    person => is_match(person, readings) and is_exact(person, readings),
-  )
-  proof positions_select(
-    @people,
-    found.filter(at => not exact.has(at)),
-    person => is_match(person, readings) and not is_exact(person, readings),
-  )
+  proof exact_names_come_first(self, readings, found, exact)
 
   list(@people, ranked, max_candidates)
 }
@@ -433,4 +424,29 @@ proof fn positions_select(people: [Person], found: [Size], passes: fn(Person) ->
     rest = if found.last() == last { found[..found.size - 1] } else { found }
     positions_select(people[..last], rest, passes)
   }
+}
+
+proof fn exact_names_come_first(
+  cemetery: Directory,
+  readings: [Reading],
+  found: [Size],
+  exact: [Size],
+) {
+  require are_positions_of(found, cemetery.people, person => is_match(person, readings))
+  require are_positions_of(exact, cemetery.people, person => is_exact(person, readings))
+
+  spec front = found.filter(at => exact.has(at))
+  spec back = found.filter(at => not exact.has(at))
+  claim (front + back).map(at => cemetery.people[at]) == cemetery.all_matching(readings)
+
+  positions_select(
+    cemetery.people,
+    front,
+    person => is_match(person, readings) and is_exact(person, readings),
+  )
+  positions_select(
+    cemetery.people,
+    back,
+    person => is_match(person, readings) and not is_exact(person, readings),
+  )
 }

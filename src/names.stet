@@ -26,6 +26,7 @@ pub type Names {
   by_lone_initial: Index = Index.new(),
   spaced: List<Text> = [],  // by `with_spaces`, to tell which words are neighbors
 }
+  claim @by_lone_initial.size == @spaced.size
 
 pub fn Names.new() -> Names { Names {} }
 
@@ -113,6 +114,9 @@ fn Names.allow_other_spellings(self, edit next: Tally, before: Tally, word: Str,
 
 // Returns the ways to write a word as at most this many terms, each of which someone has.
 fn ways_to_split(word: Str, most: Int, by_term: Index) -> List<List<Text>> {
+  require most >= 1
+  decreases most
+
   var ways = List<List<Text>>()
   if not by_term.with_key(word).is_empty() { ways.push([copy word]) }
   if most == 1 { return ways }
@@ -120,6 +124,8 @@ fn ways_to_split(word: Str, most: Int, by_term: Index) -> List<List<Text>> {
   for cut in 1..word.size {
     first = word.slice(0, cut) else continue
     if by_term.with_key(first).is_empty() { continue }
+
+    // allow(deep-input): `most` begins at max_pieces.
     for rest in ways_to_split(word[cut..], most - 1, by_term) { ways.push([copy first] + rest) }
   }
 

@@ -3,18 +3,34 @@ part of directory
 
 // Lists those who match, as `search` does, and then those who are near, by fewest differences.
 pub fn Directory.search_near(self, readings: [Reading]) -> Listing {
-  (found, exact) = @matches(readings)
-  fewest = @fewest_differences(readings)
-  var ranked = move_to_front(found, exact)
-  for count in 1..=tally.max_differences {
-    ranked.extend(fewest.people_with(u8(count)).filter(at => not index.is_among(at, found)))
-  }
+  claim result.is_of(@all_matching(readings) + @all_near(readings), 50)
 
-  list(@people, ranked, max_candidates)
+  (found, exact) = @matches(readings)
+  matching = move_to_front(found, exact)
+  proof exact_names_come_first(self, readings, found, exact)
+
+  near = @near_positions(readings, found)
+  list(@people, matching + near, max_candidates)
+}
+
+fn Directory.near_positions(self, readings: [Reading], matching: [Size]) -> List<Size> {
+  proved require are_positions_of(matching, @people, person => is_match(person, readings))
+  claim every at in result { at < @people.size }
+  claim result.map(at => @people[at]) == @all_near(readings)
+
+  // Nobody is listed twice, whether as near or as both a match and near.
+  claim result.all_distinct(at => at) and every at in result { not matching.has(at) }
+
+  fewest = @fewest_differences(readings)
+  fewest.people_with(1, matching)
+    + fewest.people_with(2, matching)
+    + fewest.people_with(3, matching)
 }
 
 // Counts by the readings that allow differences, which need a word of two or more letters.
 fn Directory.fewest_differences(self, readings: [Reading]) -> Tally {
+  claim result.counts.size == @people.size
+
   var fewest = Tally.new(@people.size, tally.too_many)
   for reading in readings {
     if spelling.of_letters(reading.words).any(word => not spelling.is_one_letter(word)) {
@@ -60,4 +76,17 @@ fn may_be_their_year(person: Person, year: Int) -> Bool {
   own.all(date => date is none) or own.any(date => {
     date is some(known) and (known.year_number() - year).abs() <= 1
   })
+}
+
+// Those who don't match, and have one difference, then two, then three. It takes the counting as
+// given.
+pub spec fn Directory.all_near(self, readings: [Reading]) -> [Person] {
+  fewest = @fewest_differences(readings)
+  @near_by(readings, fewest, 1) + @near_by(readings, fewest, 2) + @near_by(readings, fewest, 3)
+}
+
+spec fn Directory.near_by(self, readings: [Reading], fewest: Tally, count: Int) -> [Person] {
+  range_list(0, @people.size)
+    .filter(at => fewest.counts.get(at) == count and not is_match(@people[at], readings))
+    .map(at => @people[at])
 }

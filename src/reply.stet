@@ -46,6 +46,8 @@ pub fn answer(cemetery: Directory, line: [u8]) -> Text {
 
 // Returns the same answer, or none if that would take looking for near matches.
 pub fn answer_without_near(cemetery: Directory, line: [u8]) -> Text? {
+  claim if result is some(text) { text == answer(cemetery, line) }
+
   query = line.utf8() else return answer(cemetery, line)
   framed(cemetery, try body_without_near(cemetery, query.trim()))
 }
@@ -145,6 +147,14 @@ fn body(cemetery: Directory, query: Str) -> Text {
 }
 
 fn body_without_near(cemetery: Directory, query: Str) -> Text? {
+  claim (result is none) == needs_near(cemetery, query)
+  claim if result is some(text) { text == expected_body(cemetery, query) }
+
+  // Nobody's record is given for a search that they don't match.
+  claim before describe_person(_, person) {
+    cemetery.all_matching(cemetery.readings(query)).has(person)
+  }
+
   meant = as_meant(cemetery, query)
   if meant is "" | "?" or meant.equals_no_case_ascii("help") { return help }
   if cemetery.plot(meant) is some(plot) { return describe_plot(cemetery, plot) }
@@ -319,12 +329,38 @@ spec fn expected_body(cemetery: Directory, query: Str) -> [u8] {
   meant = as_meant(cemetery, query)
   if meant is "" | "?" or meant.equals_no_case_ascii("help") { return help.bytes }
   if cemetery.plot(meant) is some(plot) { return expected_for_plot(cemetery, plot) }
-  expected_for_search(cemetery, cemetery.all_matching(cemetery.readings(query)))
+
+  readings = cemetery.readings(query)
+  matching = cemetery.all_matching(readings)
+  if search.asks_for_near(meant) {
+    return expected_for_near("Matches and near matches", matching + cemetery.all_near(readings))
+  }
+
+  if matching.size > 0 { return expected_for_search(cemetery, matching) }
+  expected_for_near("No match, but here are the nearest", cemetery.all_near(readings))
+}
+
+spec fn needs_near(cemetery: Directory, query: Str) -> Bool {
+  meant = as_meant(cemetery, query)
+  if meant is "" | "?" or meant.equals_no_case_ascii("help") { return false }
+  cemetery.plot(meant) is none
+    and (search.asks_for_near(meant) or cemetery.all_matching(cemetery.readings(query)).size == 0)
+}
+
+// A list that may have a near match says so, and is never a record, even if it has one person.
+spec fn expected_for_near(title: Str, found: [Person]) -> [u8] {
+  if found.size == 0 { return no_match.bytes }
+  "% ".bytes
+    + title.bytes
+    + ": ".bytes
+    + signed_decimal(found.size)
+    + " in all. Ask again with a name as it's shown.\n\n".bytes
+    + candidate_table(found[..min(found.size, 50)]).bytes
+    + expected_notice(50, found.size, "people")
 }
 
 // One person's record is given only if nobody else matches.
 spec fn expected_for_search(cemetery: Directory, found: [Person]) -> [u8] {
-  if found.size == 0 { return no_match.bytes }
   if found.size == 1 { return expected_for_person(cemetery, found[0]) }
   "% ".bytes
     + signed_decimal(found.size)

@@ -6,7 +6,7 @@ import ./spelling
 pub type Vocabulary { words: List<Text>, sketches: List<Sketch> }
 
 // Enough of a word to rule out most others. Each letter sets one bit, which it may share.
-type Sketch { letter_bits: u32, size: u32 }
+type Sketch { letter_bits: u64, size: Size }
 
 pub fn Vocabulary.new(take words: List<Text>) -> Vocabulary {
   sketches = words.map(word => sketch(word))
@@ -28,27 +28,27 @@ pub fn Vocabulary.similar_to(self, word: Str) -> List<(Text, Int)> {
   similar
 }
 
-table slips_allowed(longer_size: u32) -> Int {
+table slips_allowed(longer_size: Size) -> Int {
   0..=3 => 0
   4..=6 => 1
   else  => 2
 }
 
 fn sketch(word: Str) -> Sketch {
-  var letter_bits: u32 = 0, size: u32 = 0
-  for letter in spelling.letters(word) {
-    letter_bits |= u32(1) << (letter.bytes.sum(byte => Int(byte)) % 32)
-    size += 1
+  letters = spelling.letters(word)
+  var letter_bits: u64 = 0
+  for letter in letters {
+    if letter.bytes.last() is some(byte) { letter_bits |= u64(1) << (byte % 64) }
   }
 
-  Sketch { letter_bits, size }
+  Sketch { letter_bits, size: letters.size }
 }
 
 // One slip changes the size by one at most, and brings in or takes away one letter at most.
 fn Sketch.slips_at_least(self, other: Sketch) -> Int {
   lost = (@letter_bits & ~other.letter_bits).count_ones()
   gained = (other.letter_bits & ~@letter_bits).count_ones()
-  max(max(lost, gained), (Int(@size) - Int(other.size)).abs())
+  max(max(lost, gained), (@size - other.size).abs())
 }
 
 fn slips_between(a: Str, b: Str, limit: Int) -> Int {
@@ -59,6 +59,7 @@ fn slips_between(a: Str, b: Str, limit: Int) -> Int {
 // Returns the fewest slips that turn one spelling into the other, or some number over the limit.
 fn fewest_slips<T: Equal>(first: [T], second: [T], limit: Int) -> Int {
   require 0 <= limit <= 2
+  decreases limit
 
   same = first.common_prefix(second).size
   a = first[same..]

@@ -1,5 +1,6 @@
 // Counts each person's differences from a search, one part of the search at a time. It works on
 // everyone at once, so that a part costs about a millisecond among a million people.
+import ./index
 
 pub const max_differences = 3
 
@@ -49,10 +50,18 @@ pub fn Tally.keep_fewest(edit self, other: Tally) {
 
 pub fn Tally.has_nobody(self) -> Bool { @counts.all(count => count == too_many) }
 
-pub fn Tally.people_with(self, wanted: Count) -> List<Size> {
+pub fn Tally.people_with(self, wanted: Count, except: [Size]) -> List<Size> {
+  proved require index.is_ascending(except)
+  claim result
+    == range_list(0, @counts.size).filter(at => @counts[at] == wanted and not except.has(at))
+  claim index.is_ascending(result)
+
   var people = List<Size>()
   for at, count in @counts {
-    if count == wanted { people.push(at) }
+    invariant people
+      == range_list(0, at).filter(done => @counts[done] == wanted and not except.has(done))
+
+    if count == wanted and not index.is_among(at, except) { people.push(at) }
   }
 
   people
