@@ -94,22 +94,26 @@ pub proof fn the_dead_are_found(all: Records, person: Person, today: time.Date) 
   require all.people.has(person), privacy.is_recorded_dead(person, today)
   require spelling.words(person.name).size > 0  // as records.parse ensures
 
-  spec cemetery = Directory.new(privacy.publish(all, today))
-  claim if cemetery.readings(person.name) returns readings {
+  spec public = privacy.publish(all, today)
+  claim if Directory.new(public) returns cemetery
+      and cemetery.readings(person.name) returns readings {
     cemetery.all_matching(readings).has(person)
   }
 
-  claim if person.interment is some(interment) {
+  claim if Directory.new(public) returns cemetery and person.interment is some(interment) {
     cemetery.all_buried_at(spelling.plot_key(interment.plot)).has(person)
   }
 
-  claim every number in person.deeds {
-    cemetery.all_holders_of(spelling.plot_key(number)).has(person)
+  claim if Directory.new(public) returns cemetery {
+    every number in person.deeds {
+      cemetery.all_holders_of(spelling.plot_key(number)).has(person)
+    }
   }
 
-  prove privacy.publish(all, today).people.has(person)
-  prove cemetery.lists(person)
-  prove if cemetery.readings(person.name) returns readings {
+  prove public.people.has(person)
+  prove if Directory.new(public) returns cemetery { cemetery.lists(person) }
+  prove if Directory.new(public) returns cemetery
+      and cemetery.readings(person.name) returns readings {
     any reading in readings { directory.describes(reading, person) }
   }
 }
@@ -124,11 +128,16 @@ pub proof fn asking_again_finds_them(
   require all.people.has(person), privacy.is_recorded_dead(person, today)
   require any reading in readings { directory.describes(reading, person) }
 
-  spec cemetery = Directory.new(privacy.publish(all, today))
-  claim cemetery.all_matching(readings).has(person)
+  spec public = privacy.publish(all, today)
+  claim if Directory.new(public) returns cemetery { cemetery.all_matching(readings).has(person) }
 
-  prove privacy.publish(all, today).people.has(person)
-  prove cemetery.lists(person)
+  prove public.people.has(person)
+  if Directory.new(public) returns cemetery { the_listed_are_found(cemetery, person, readings) }
+}
+
+proof fn the_listed_are_found(cemetery: Directory, person: Person, readings: [search.Reading]) {
+  require cemetery.lists(person), any reading in readings { directory.describes(reading, person) }
+  claim cemetery.all_matching(readings).has(person)
 }
 
 pub fn refusal(reason: Str) -> Text { "% Error: {reason}.\r\n" }

@@ -63,6 +63,8 @@ fn answer_in_turn(cemetery: Directory, line: [u8]) -> Text? {
     reply.answer_without_near(cemetery, line)
   }
 
+  prove if plain is some(answer) { answer == reply.answer(cemetery, line) }
+
   // Near matches have their own line, and leave a core free, so that a match doesn't wait for them.
   plain else in_turn("near matches", max(cores.count() - 1, 1), () => reply.answer(cemetery, line))
 }
