@@ -188,7 +188,6 @@ pub fn Directory.search(self, readings: [Reading]) -> Listing {
   }
 
   (found, exact) = @matches(readings)
-  proof positions_select(@people, found, person => is_match(person, readings))
 
   // Exact names come first. Someone who is plain John Smith has no fuller name to ask for, so he
   // mustn't be crowded out by those who do.

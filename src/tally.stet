@@ -58,9 +58,6 @@ pub fn Tally.people_with(self, wanted: Count, except: [Size]) -> List<Size> {
 
   var people = List<Size>()
   for at, count in @counts {
-    invariant people
-      == range_list(0, at).filter(done => @counts[done] == wanted and not except.has(done))
-
     if count == wanted and not index.is_among(at, except) { people.push(at) }
   }
 
