@@ -70,5 +70,6 @@
   who have its rarest word, year or plot, once for each of its months and days. A broad search waits
   in line with others, and addresses take turns. After 30 seconds, it's told that the server is
   busy. Any query of over 200 bytes, once its punycode is decoded, waits in that line too.
-- Looking for near matches waits in a line of its own, in the same way.
+- Looking for near matches waits in a line of its own, in the same way, so a search that matches
+  never waits in it unless it ends in `?`. A broad search that finds nobody waits in both.
 - Queries aren't logged.

@@ -26,6 +26,7 @@ Ask it with any WHOIS client (whose usual port is 43), or from bash:
 | `John Smith 1980` | Only those who were also born, died or were buried in that year |
 | `John Smith 1980-03-02` or `1980-03, Smith` | Likewise for a day or a month, which fits any date that agrees with it as far as both go, such as `1980` |
 | `John Smith A-12` or `Smith 1944 a 13` | Only those who are buried in that plot or held it. The plot comes last, after a space |
+| `John Smith?` | Those who match and those who are near, in one list |
 | `help`, `?` or an empty line | Instructions |
 
 Case, accents and apostrophes don't matter. A query that can be read in several ways, as
@@ -40,6 +41,33 @@ query between spaces or dots that begins with `xn--` is first decoded (RFC 3492)
 
 A query may have 512 bytes. A client has 10 seconds to begin it and 10 more to finish it, and is
 dropped if it then reads nothing for 10 seconds.
+
+## Near matches
+A search that finds nobody gets the near matches. Since a namesake can hide a relative, a search
+that ends in `?` gets them too, after those who match. Either way it's a table of up to 50, even for
+one person, below a line that says what it is and gives the total. Near matches are listed by fewest
+differences, and then by year. If there's nobody to list, the answer is "No match". `A-12?` still
+gets the plot.
+
+A person is **near** if some reading of the search would find them with at most three differences,
+counting the fewest possible. Each of these is one difference:
+
+1. A slip in a word: a letter that's added, dropped, changed, or swapped with its neighbor. A word
+   may have one slip if the longer of its two spellings has at least four letters, and two if it has
+   at least seven.
+2. One word that's written as two or three neighboring words, in the search or in the record, and is
+   otherwise the same, as in `Mc Donald` or `Vanderberg`.
+3. A short form for its full name, or the reverse. They're exactly Wm for William, Thos for Thomas,
+   Jas for James, Chas for Charles, Geo for George, Jno for John, Robt for Robert, Eliz for
+   Elizabeth and Margt for Margaret.
+4. A word of the search, other than its last, whose initial stands alone in the record.
+5. A word of the search, other than its first or last, that the record lacks.
+6. A year, month or day that doesn't fit, if its year is at most one from that of the person's
+   birth, death or burial, or if they have no dates at all. A year is a number of four digits.
+
+In 1 to 5, only words of letters count, and a word has one kind of difference at most. Plots and
+other numbers must fit. A reading with no word of two or more letters allows no differences. Nothing
+else is forgiven.
 
 ## The cemetery's file
 It's JSON, and sample/elm-hill.json is an example. The server reads it once, so restart it after a
@@ -71,8 +99,8 @@ doesn't record a death by itself, so the person is treated as living, and their 
 Nor does a deed holder's interment that's dated with a filler, since the grave may only be reserved.
 To record a true death or burial on one of those days, add `"dead": true`.
 
-With a million people, it starts in about 6 seconds and uses under 1 GB, and the slowest search
-that was tried took about 0.15 seconds.
+With a million people, it starts in 6 to 10 seconds and uses under 1 GB. Looking for near matches
+usually takes 5 to 30 ms, and the slowest search that was tried took about 0.2 seconds.
 
 ## What's proved
 The proofs cover the calls that return, so they don't rule out a panic. They take as given,
@@ -82,8 +110,8 @@ NOTES.md.
 
 - **The living leave no trace (1).** Exactly those who are recorded as dead, by the rule above and
   to the day, are published. Removing anyone else from the decoded file, even someone whose death is
-  in doubt or only a filler, changes no byte of the answer to any query. The day is the clock's date
-  in UTC at the start.
+  in doubt or only a filler, changes no byte of the answer to any query, near matches included. The
+  day is the clock's date in UTC at the start.
 - **The dead are found (2).** Each is among the matches for their own name, and among the people of
   their grave's plot and of each plot that they held. Every plot is found by its number. A list may
   still be cut before it reaches them, and a name isn't searched for if it's `help` or a plot's
@@ -97,13 +125,19 @@ NOTES.md.
   death, or else of burial, with the undated last and ties in the file's order, and a search puts
   exact names first. What counts as an exact name is only tested.
 - **The server never picks for you (3).** A search gets one person's record only if nobody else
-  matches. If several do, it gets their number, and a row for each of the first 50.
+  matches. If several do, it gets their number, and a row for each of the first 50. With `?`, that
+  number and those rows take in the near matches too.
+- **A near match is never passed off as a match (10).** A search gets a record only of someone who
+  matches it. Near matches are given just when nobody matches or the search ends in `?`, and only in
+  a table below the line that says so. It has those who match, in their usual order, and then those
+  who were counted as having one, two and three differences, each by year. No entry of the file is
+  in it twice. Counting the differences, and so who is near, is only tested.
 - **A cut list says so (4).** An answer has the notice, with the true total, exactly when a list has
   over 50 candidates, or over 200 interments, deed holders or deeds in a record. The count of deeds
   in a candidate's row is only tested.
 - **One line gets one answer (6).** A connection's handler reads at most one line, and sends nothing
   but the answer to that line, at most once. It has sent it unless it fails, as it does when the
-  client is cut off or leaves, or a broad search gets no turn.
+  client is cut off or leaves, or a broad search or one for near matches gets no turn.
 - **A file is used whole or not at all (7).** Once its JSON is decoded, it's accepted exactly if its
   plots have different numbers with a digit, and every person has a name with a word, a plot, no
   unknown plot and no repeated deed. Visitors are answered only from a file that was accepted.
@@ -118,6 +152,8 @@ which ends just that connection.
 - How a name, a query or a plot's number is split into words and initials. Every letter is tried in
   both cases, and every symbol beside a number.
 - Which readings a query has, apart from that its plain words are always one.
+- How many differences a person has from a search, which is compared with a plain model. Slips are
+  compared with making every one that's possible.
 - Decoding punycode, which is tried on the RFC's samples and against an encoder.
 - The layout of one person's record, row or entry, including that it has their own dates and plot,
   and that an answer is plain text. Answers are compared with a plain model, on generated cemeteries
@@ -128,9 +164,13 @@ which ends just that connection.
   every slot, even ones that keep sending after their line, and beside 200 that trickle at a
   server with 300,000 people.
 - Rule 9, and which searches are broad. A plot or a narrow search has to be answered as quickly
-  behind 100 queries that match everyone, or that are full of dates, numbers or punycode.
+  behind 100 queries that match everyone, or that are full of dates, numbers or punycode. The same
+  goes for 50 searches for near matches, which mustn't hold up a broad match either. That's
+  tried with 300,000 people, and by slow/million.stet with a million and 100 searches.
 - That the connection closes, and that the log has the positions of doubtful entries and of those to
   correct, and neither a query nor a living person's name.
 
 That addresses take turns at broad searches was only measured by hand. Behind 500 that each matched
 300,000 people, another took 40 ms from a different address, and 3.4 seconds from the same one.
+Among a million, behind 100 contrived searches for near matches, another such search took 33 ms from
+a different address, and 5.4 seconds from the same one.

@@ -49,8 +49,9 @@ pub fn handle_connection(edit connection: listener.Connection, cemetery: Directo
   connection.send(answer)
 }
 
-// Broad searches wait for a core of their own, so that they hold up no other query, and only a few
-// hold memory at once. Addresses take turns. Returns none if the wait is too long, or is canceled.
+// Broad searches and those for near matches wait for a core of their own, so that they hold up no
+// other query, and only a few hold memory at once. Addresses take turns. Returns none if a wait is
+// too long, or is canceled.
 fn answer_in_turn(cemetery: Directory, line: [u8]) -> Text? {
   claim if result is some(answer) { answer == reply.answer(cemetery, line) }
   claim if result is none {
