@@ -27,7 +27,7 @@
 - Only a person's own entry records their death. Great age doesn't count, and nor does sharing a
   name with someone who is buried.
 - A birth in the future is only a slip, so it hides only a deed holder.
-- A deed holder's interment that's dated with a filler doesn't record a death. One with no date does.
+- A deed holder's interment that's dated with a filler doesn't record a death. An undated one does.
 - A filler is shown, ordered and searched for as any date is, if its entry is shown at all.
 - A plot with a living deed holder reads just as one with no holder does.
 - There are no contact details, in the file or in an answer, since a dead holder's address is often
@@ -56,8 +56,8 @@
 - Each word or year of a search has its own differences, even if it's repeated, and one word of a
   record may serve several of them. A repeated month or day counts once.
 - Two slips may touch the same letters, as when a letter is added between two that were swapped.
-- A search ends in `?` if it does once its punycode is decoded, whatever spaces follow. The `?` is no
-  part of a date or of punycode before it.
+- A search ends in `?` if it does once its punycode is decoded, whatever spaces follow. The `?` is
+  no part of a date or of punycode before it.
 - "The future" is judged once, by the date in UTC when the server starts. So someone whose funeral
   is entered in advance is hidden until a start on or after that day.
 - A year before 1000 is a mistake in the file, and so is a field that README.md doesn't list.

@@ -34,10 +34,11 @@ fn Word.written(self) -> Text { copy @name.trim_prefix("n") }
 
 type Year = Int where 1899 <= it <= 1903
 type Words = List<Word> where 1 <= it.size <= 6
+type SearchWords = List<Word> where it.size <= 22
 type Entry { name: Words, born: Year?, died: Year?, is_in_first_plot: Bool }
 
 // Someone who is born in a year is born in its July, and a search's months are Julys and Augusts.
-type Search { words: List<Word>, year: Year?, month: (Year, Bool)?, has_plot: Bool }
+type Search { words: SearchWords, year: Year?, month: (Year, Bool)?, has_plot: Bool }
 
 fn Entry.words(self) -> List<Text> { @name.map(word => word.written()) }
 
@@ -72,8 +73,8 @@ fn word_differences(asked: [Text], at: Int, name: [Text]) -> Int {
   for place, own in name {
     if word == own or word == own[..1] { alone.push(0) }
     longer = max(word.size, own.size)
-    if slips(word, own) == 1 and longer >= 4 { alone.push(1) }
-    if slips(word, own) == 2 and longer >= 7 { alone.push(2) }
+    count = slips(word, own)
+    if (count == 1 and longer >= 4) or (count == 2 and longer >= 7) { alone.push(count) }
     if [2, 3].any(size => name.slice(place, place + size)?.join("") == word) { alone.push(1) }
     if "{word} {own}" is "wm william" | "william wm" | "jno john" | "john jno" { alone.push(1) }
     if not is_last and own == word[..1] { alone.push(1) }
