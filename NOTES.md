@@ -1,9 +1,10 @@
 # Notes
 
 ## Open questions
-- **What if a name in the file ends in `?`,** as a doubtful one may? Here asking for it as it's
-  shown gets the list of matches and near matches, whose row has their dates and plot. Their record
-  takes the name without its `?`.
+- **Should the interment of a deed holder who is treated as living take a place?** The ticket counts
+  every interment, but the count would give that holder away, against rule 1. Here it takes none. So
+  a plot shows a place too many for each such entry, as for a holder's reserved grave, or their
+  funeral that's entered in advance. The log has these entries' positions.
 
 ## Rules that must always hold
 1. Nobody can learn anything about a living deed holder, not even from a count or a failed search,
@@ -22,6 +23,8 @@
    a million people.
 10. A near match is never passed off as a match: I never get someone's record for a search that they
     don't match.
+11. A plot's free places are never below 0, or above its `places`.
+12. Adding `places` to a plot changes nothing in any answer but that one line.
 
 ## Other rules
 - Only a person's own entry records their death. Great age doesn't count, and nor does sharing a
@@ -30,6 +33,10 @@
 - A deed holder's interment that's dated with a filler doesn't record a death. An undated one does.
 - A filler is shown, ordered and searched for as any date is, if its entry is shown at all.
 - A plot with a living deed holder reads just as one with no holder does.
+- An interment of someone who holds no deed takes a place even if they're treated as living, as when
+  their funeral is entered in advance. Nothing else of them is shown.
+- The log of plots with more interments than places is for the office, so it counts every interment,
+  even a living deed holder's.
 - There are no contact details, in the file or in an answer, since a dead holder's address is often
   a living relative's too.
 - A plot that doesn't exist is searched for as a name, so `A-1944` finds anyone with the initial A

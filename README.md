@@ -47,7 +47,7 @@ A search that finds nobody gets the near matches. Since a namesake can hide a re
 that ends in `?` gets them too, after those who match. Either way it's a table of up to 50, even for
 one person, below a line that says what it is and gives the total. Near matches are listed by fewest
 differences, and then by year. If there's nobody to list, the answer is "No match". `A-12?` still
-gets the plot.
+gets the plot. If a name in the file ends in `?`, leave off the `?` to get that person's record.
 
 A person is **near** if some reading of the search would find them with at most three differences,
 counting the fewest possible. Each of these is one difference:
