@@ -68,6 +68,7 @@
 - "The future" is judged once, by the date in UTC when the server starts. So someone whose funeral
   is entered in advance is hidden until a start on or after that day.
 - A year before 1000 is a mistake in the file, and so is a field that README.md doesn't list.
+- `places` is written in digits alone, so `3.0` and `1e2` are mistakes too.
 - A line has to end in CR LF or LF to be answered, and anything after it is ignored. A client
   that's still sending once it has been answered is cut off within a tenth of a second, and may lose
   the part of its answer that it hadn't received.

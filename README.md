@@ -76,7 +76,7 @@ change. If the file has a mistake, the server says where, and exits with 2.
 | Object | Fields (`?` is optional) |
 |-|-|
 | the file | `cemetery` (its name), `plots`, `people` |
-| a plot | `number`, which needs a digit, and `location?` |
+| a plot | `number`, which needs a digit, `location?` and `places?` (how many burials it takes in all, a whole number from 1 to 100,000) |
 | a person | `name`, `born?`, `died?`, `dead?` (true or false), `interment?`, `deeds?` (plot numbers) |
 | an interment | `plot`, `date?` |
 

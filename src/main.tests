@@ -822,6 +822,15 @@ test "a mistake in the last entry refuses the whole file, and the log names nobo
   })
 }
 
+test "a mistake in a plot's places refuses the file, and gives the plot's position" with scenarios {
+  places = each("0", "-1", "1.5", "100001", `"2"`)
+  file = sample.replace(`"number": "A-13"`, `"number": "A-13", "places": ` + places)
+  scenarios.run(main, autostart: false, files: [("records.json", file)], () => {
+    ended = run_command("--listen 127.0.0.1:8090 --records records.json")
+    expect ended.exit_code == 2 and ended.stdout == "" and ended.stderr.contains("plots[1]")
+  })
+}
+
 test "a shutdown doesn't wait for a silent client" with scenarios {
   with_server(() => {
     _ = write_bytes("silent", "", 1s)

@@ -15,7 +15,10 @@ fn is_label(text: Str) -> Bool {
     and not text.chars.any(char => char.is_unsafe_to_print())
 }
 
-pub data Plot is Json { number: Label, location: Label? }
+// How many burials a plot takes in all.
+pub type Places = Int where 1 <= it <= 100_000
+
+pub data Plot is Json { number: Label, location: Label?, places: Places? = none }
 
 // A burial that has taken place. `plot` is a plot's number.
 pub data Interment is Json { plot: Label, date: PartialDate? }

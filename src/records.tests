@@ -11,6 +11,17 @@ expect with_plots(`{"number": "A-1"}, {"number": "a 1"}`) fails Mistake.repeated
 expect with_plots(`{"number": "Smith"}`) fails Mistake.plot_without_digit(0)
 expect with_plots(`{"number": "A-1", "locaton": "By the gate"}`) fails json.Error { .. }
 
+test "a plot's places are a whole number from 1 to 100,000" {
+  plots = `{"number": "A-1"}, {"number": "A-2", "places": COUNT}`
+  for count in [1, 100_000] {
+    expect with_plots(plots.replace("COUNT", "{count}")).plots.map(plot => plot.places)
+      == [none, Places.of(count)]
+  }
+
+  wrong = each("0", "-1", "1.5", "100001", `"2"`, `""`, "true", "[2]", "1e400", "9".repeat(30))
+  expect with_plots(plots.replace("COUNT", wrong)) fails json.Error { path: "plots[1].places", .. }
+}
+
 test "text that could forge a line of a reply is refused" {
   location = each("", "  ", "a\r\nPlot: B-2", "\u{1b}[2J", "\u{202e}", "x".repeat(201))
   plot = json.object().put("number", "A-1").put("location", location).finish()
