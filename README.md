@@ -21,7 +21,7 @@ Ask it with any WHOIS client (whose usual port is 43), or from bash:
 ## Queries
 | Send | To get |
 |-|-|
-| `A-12`, `a12` or `A 12` | The plot, its interments and its dead deed holders, up to 200 of each |
+| `A-12`, `a12` or `A 12` | The plot, its free places, and its interments and dead deed holders, up to 200 of each |
 | `John Smith`, `smith, j` or `obrien` | Those whose names have all of these words or initials, in any order |
 | `John Smith 1980` | Only those who were also born, died or were buried in that year |
 | `John Smith 1980-03-02` or `1980-03, Smith` | Likewise for a day or a month, which fits any date that agrees with it as far as both go, such as `1980` |
@@ -41,6 +41,15 @@ query between spaces or dots that begins with `xn--` is first decoded (RFC 3492)
 
 A query may have 512 bytes. A client has 10 seconds to begin it and 10 more to finish it, and is
 dropped if it then reads nothing for 10 seconds.
+
+## Free places
+If the file gives a plot's `places`, the plot's answer has one more line, after its `Location`, or
+after `Plot` if it has none:
+
+    Free places: 1 of 3
+
+Each interment in the plot takes a place, whatever its date, even if the list is cut short. A deed
+takes none. A plot with more interments than places has 0 free.
 
 ## Near matches
 A search that finds nobody gets the near matches. Since a namesake can hide a relative, a search

@@ -6,7 +6,7 @@ import ./index { Index }
 import ./names { Names }
 import ./privacy { PublicRecords }
 import ./search { Reading }
-import ./records { Label, Person, Plot }
+import ./records { Label, Person, Places, Plot }
 import ./spelling
 import ./tally { Tally }
 
@@ -158,6 +158,14 @@ pub fn Directory.holders_of(self, plot: Plot) -> Listing {
   key = spelling.plot_key(plot.number)
   proof positions_select(@people, @by_deed.with_key(key), person => holds_deed_to(person, key))
   list(@people, @by_deed.with_key(key), max_in_plot)
+}
+
+// Takes the number of a plot, and how many places it has in all.
+pub fn Directory.free_places(self, number: Str, places: Places) -> Size {
+  taken = @by_grave.with_key(spelling.plot_key(number)).size
+
+  // Old graves often hold more than they were meant to.
+  max(places - taken, 0)
 }
 
 pub fn Directory.has_name(self, name: Str) -> Bool {

@@ -254,6 +254,74 @@ test "a crowded plot's lists say when they're cut short" with scenarios {
   })
 }
 
+// The sample, with a crowded plot and an overfull one, which is plots[5]. No plot has `places`.
+fn file_without_places() -> Text {
+  people = List.filled(250, ("Eva Stone", 1918, "D-1"))
+    + [("Tom Reed", 1890, "D-2"), ("Ada Reed", 1895, "d 2")]
+  entries = people.map(((name, year, plot)) => {
+    ",\{\"name\": \"{name}\", \"died\": \"{year}\", \"interment\": \{\"plot\": \"{plot}\"}}"
+  })
+
+  sample.utf8_lossy()
+    .replace(`{"number": "C-1"}`, `{"number": "C-1"}, {"number": "D-1"}, {"number": "D-2"}`)
+    .replace("\n  ]\n}", "{entries.join("")}]}")
+}
+
+fn add_places(file: Str, number: Str, places: Int) -> Text {
+  file.replace("\"number\": \"{number}\"", "\"number\": \"{number}\", \"places\": {places}")
+}
+
+fn file_with_places() -> Text {
+  var file = file_without_places()
+  for (number, places) in [("A-12", 3), ("A-13", 1), ("C-1", 2), ("D-1", 300), ("D-2", 1)] {
+    file = add_places(file, number, places)
+  }
+
+  file
+}
+
+test "a plot with places says how many are free" with scenarios {
+  with_records(file_with_places(), () => {
+    a12 = ask("A-12")
+    expect a12.contains(
+      "Plot:        A-12\r\nLocation:    North lawn, row 3\r\nFree places: 1 of 3\r\n\r\n"
+    )
+    expect ask("a12") == a12 and ask("A-12?") == a12
+    expect ask("A-13").contains("\r\nFree places: 0 of 1\r\n")
+    expect not ask("B-7").contains("Free places")
+
+    c1 = ask("C-1")
+    expect c1.contains("Plot:        C-1\r\nFree places: 2 of 2\r\n")
+    expect c1.contains("Deed holder: Zoë Müller\r\n")
+
+    d1 = ask("D-1")
+    expect d1.contains("\r\nFree places: 50 of 300\r\n")
+    expect d1.contains("it shows 200 of 250 interments.")
+
+    d2 = ask("D-2")
+    expect d2.contains("\r\nFree places: 0 of 1\r\n")
+    for name in ["Tom Reed", "Ada Reed"] { expect d2.contains("Interment:   {name}\r\n") }
+  })
+}
+
+test "a plot may have 100,000 places" with scenarios {
+  with_records(add_places(file_without_places(), "A-13", 100_000), () => {
+    expect ask("A-13").contains("\r\nFree places: 99999 of 100000\r\n")
+  })
+}
+
+test "places change nothing in an answer but their one line" {
+  today = time.Date { year: 2027, month: 1, day: 6 }
+  with_them = Directory.new(privacy.publish(records.parse(file_with_places()), today))
+  without = Directory.new(privacy.publish(records.parse(file_without_places()), today))
+  for query in ["John Smith 1980", "Müller", "Smith", "Smyth", "help", "B-7"] {
+    expect reply.answer(with_them, query) == reply.answer(without, query)
+  }
+
+  expect reply.answer(with_them, "A-12")
+    == reply.answer(without, "A-12").replace("row 3\r\n", "row 3\r\nFree places: 1 of 3\r\n")
+}
+
 // Returns a file in which Ann Lee held this many plots, from A-1 on, and Cy Lee is buried in A-1.
 fn deeds_of_ann_lee(count: Size) -> Text {
   numbers = List.filled_by(count, at => "\"A-{at + 1}\"")

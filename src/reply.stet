@@ -267,7 +267,7 @@ fn plot_named(cemetery: Directory, number: Str) -> read Plot {
 fn describe_plot(cemetery: Directory, plot: Plot) -> Text {
   claim result == expected_for_plot(cemetery, plot)
 
-  var text = plot_fields("Plot", plot)
+  var text = plot_fields("Plot", plot) + free_places_field(cemetery, plot)
   buried = cemetery.buried_in(plot)
   if buried.total == 0 { text.add("\n% No interments are listed.\n") }
   text.add(interment_entries(buried.shown))
@@ -278,6 +278,12 @@ fn describe_plot(cemetery: Directory, plot: Plot) -> Text {
   text.add(cut_short_notice(holders.shown.size, holders.total, "deed holders"))
 
   "{text}\n{privacy_notice}"
+}
+
+// Returns nothing for a plot without `places`.
+fn free_places_field(cemetery: Directory, plot: Plot) -> Text {
+  places = plot.places else return ""
+  field("Free places", "{cemetery.free_places(plot.number, places)} of {places}")
 }
 
 fn interment_entries(people: [Person]) -> Text {
@@ -388,6 +394,7 @@ spec fn expected_for_plot(cemetery: Directory, plot: Plot) -> [u8] {
   buried = cemetery.all_buried_at(spelling.plot_key(plot.number))
   holders = cemetery.all_holders_of(spelling.plot_key(plot.number))
   plot_fields("Plot", plot).bytes
+    + free_places_field(cemetery, plot).bytes
     + (if buried.size == 0 { "\n% No interments are listed.\n" } else { "" }).bytes
     + interment_entries(buried[..min(buried.size, 200)]).bytes
     + expected_notice(200, buried.size, "interments")

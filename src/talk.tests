@@ -21,6 +21,7 @@ test "no answer outgrows a connection's memory, however long the file's lists an
     plots: List.filled_by(deeds_each, at => Plot {
       number: plot_number(at),
       location: longest("Lawn", "."),
+      places: 100_000,
     }),
     people: List.filled_by(people_count, at => Person {
       name: longest("Lee {at}", if at % 2 == 0 { "." } else { "\u{200b}" }),
