@@ -51,6 +51,10 @@ after `Plot` if it has none:
 Each interment in the plot takes a place, whatever its date, even if the list is cut short. A deed
 takes none. A plot with more interments than places has 0 free.
 
+There's one exception. The interment of a deed holder who is treated as living takes no place, since
+the count would give them away. Anyone else's does, even if it isn't listed, as a funeral that's
+entered in advance isn't.
+
 ## Near matches
 A search that finds nobody gets the near matches. Since a namesake can hide a relative, a search
 that ends in `?` gets them too, after those who match. Either way it's a table of up to 50, even for

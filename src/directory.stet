@@ -25,6 +25,7 @@ pub type Directory {
   by_term: Index,
   by_whole_name: Index,
   names: Names,
+  unlisted_by_grave: Map<Text, Int>,  // the places that are taken by those who aren't in `people`
 }
   claim every key, plot in @plots { spelling.plot_key(plot.number) == key }
   claim @people.sorted(comes_before)
@@ -90,7 +91,14 @@ pub fn Directory.new(public: PublicRecords) -> Directory {
     by_term,
     by_whole_name,
     names,
+    unlisted_by_grave: count_each(public.unlisted_graves),
   }
+}
+
+fn count_each(keys: [Text]) -> Map<Text, Int> {
+  var counts = Map<Text, Int>()
+  for key in keys { counts.increment(key) }
+  counts
 }
 
 // People are listed by year of death, or else of burial, and those with neither come last.
@@ -162,7 +170,8 @@ pub fn Directory.holders_of(self, plot: Plot) -> Listing {
 
 // Takes the number of a plot, and how many places it has in all.
 pub fn Directory.free_places(self, number: Str, places: Places) -> Size {
-  taken = @by_grave.with_key(spelling.plot_key(number)).size
+  key = spelling.plot_key(number)
+  taken = @by_grave.with_key(key).size + (@unlisted_by_grave.get(key) else 0)
 
   // Old graves often hold more than they were meant to.
   max(places - taken, 0)

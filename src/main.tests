@@ -310,6 +310,29 @@ test "a plot may have 100,000 places" with scenarios {
   })
 }
 
+// Each of these leaves someone with an interment in A-1 treated as living.
+const doubtful_burials: List<Text> = [
+  `"born": "1958", "interment": {"plot": "A-1", "date": "1900-01-01"}`,
+  `"interment": {"plot": "a 1", "date": "2027-03-02"}`,
+  `"died": "9999-12-31", "interment": {"plot": "A-1"}`,
+  `"dead": false, "interment": {"plot": "A-1"}`,
+]
+
+test "a hidden interment takes a place, unless that would give away a deed holder" with scenarios {
+  (deeds, free) = each(("", 1), (`, "deeds": ["A-1"]`, 5))
+  people = doubtful_burials.map(fields => `{"name": "Ann Lee", ` + fields + deeds + "}")
+  with_records(add_places(one_plot_with(people), "A-1", 5), () => {
+    expect ask("A-1").lines()[2..] == [
+      "Plot:        A-1",
+      "Free places: {free} of 5",
+      "",
+      "% No interments are listed.",
+      "",
+      "% Deed holders are shown only if they are recorded as dead.",
+    ]
+  })
+}
+
 test "places change nothing in an answer but their one line" {
   today = time.Date { year: 2027, month: 1, day: 6 }
   with_them = Directory.new(privacy.publish(records.parse(file_with_places()), today))

@@ -1,14 +1,17 @@
 // Decides who may be shown. Everyone else is dropped here, before anything is indexed or counted,
-// so the code that answers queries has nothing to give away.
+// so the code that answers queries has nothing to give away. All that's kept of one who holds no
+// deed is the place that their interment takes, and of a deed holder, nothing.
 import time
 import ./dates { PartialDate }
 import ./records { Label, Person, Plot, Records }
+import ./spelling
 
 // Only `publish` can make one of these, and a Directory can be made from nothing else.
 pub type PublicRecords {
   pub readonly cemetery: Label,
   pub readonly plots: List<Plot>,
   pub readonly people: List<Person>,
+  pub readonly unlisted_graves: List<Text>,  // a plot key for each place that someone else takes
 }
   claim every person in @people { not may_be_alive(person) }
 
@@ -55,7 +58,18 @@ pub fn publish(all: Records, today: time.Date) -> PublicRecords {
   claim result.cemetery == all.cemetery and result.plots == all.plots
 
   people = all.people.filter(person => standing(person, today) is :dead)
-  PublicRecords { cemetery: all.cemetery, plots: all.plots, people }
+  with_places = records.keys_with_places(all.plots)
+  unlisted_graves = all.people
+    .filter_map(person => unlisted_grave(person, today))
+    .filter(key => with_places.has(key))
+  PublicRecords { cemetery: all.cemetery, plots: all.plots, people, unlisted_graves }
+}
+
+// Returns the key of the plot in which this person takes a place without being shown. A deed holder
+// never does, since the count of free places would give them away.
+fn unlisted_grave(person: Person, today: time.Date) -> Text? {
+  if not person.deeds.is_empty() or standing(person, today) is :dead { return none }
+  spelling.plot_key(try person.interment?.plot)
 }
 
 // A doubtful person is treated as living, but their entry needs the cemetery's attention.

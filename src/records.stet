@@ -106,6 +106,16 @@ fn check_person(person: Person, at: Int, plot_keys: Set<Text>) {
   if not keys.all(key => plot_keys.has(key)) { fail Mistake.unknown_plot(at) }
 }
 
+// Returns the keys of the plots that have `places`.
+pub fn keys_with_places(plots: [Plot]) -> Set<Text> {
+  var keys = Set<Text>()
+  for plot in plots {
+    if plot.places is not none { keys.add(spelling.plot_key(plot.number)) }
+  }
+
+  keys
+}
+
 spec fn is_sound(all: Records) -> Bool {
   are_sound_plots(all.plots)
     and every person in all.people { is_sound_person(person, key => has_plot(all.plots, key)) }
@@ -123,6 +133,16 @@ spec fn is_sound_person(person: Person, is_plot: fn(Text) -> Bool) -> Bool {
     and (if person.interment is some(interment) { is_plot(spelling.plot_key(interment.plot)) })
     and (every number in person.deeds { is_plot(spelling.plot_key(number)) })
     and person.deeds.all_distinct(number => spelling.plot_key(number))
+}
+
+pub spec fn is_in_plot_with_places(person: Person, plots: [Plot]) -> Bool {
+  person.interment is some(interment) and has_places(plots, spelling.plot_key(interment.plot))
+}
+
+pub spec fn has_places(plots: [Plot], key: Text) -> Bool {
+  any plot in plots {
+    plot.places is not none and spelling.plot_key(plot.number) == key
+  }
 }
 
 spec fn has_plot(plots: [Plot], key: Text) -> Bool {

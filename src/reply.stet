@@ -69,7 +69,8 @@ pub fn is_broad_search(cemetery: Directory, line: [u8]) -> Bool {
 }
 
 // Removing someone who is treated as living from the file changes no byte of the answer to any
-// query. That includes someone whose record of death is in doubt.
+// query. That includes someone whose record of death is in doubt. The one exception is someone who
+// holds no deed, and whose interment takes one of a plot's places.
 pub proof fn the_living_leave_no_trace(
   with_them: Records,
   without: Records,
@@ -78,6 +79,8 @@ pub proof fn the_living_leave_no_trace(
   line: [u8],
 ) {
   require at < with_them.people.size, not privacy.is_recorded_dead(with_them.people[at], today)
+  require with_them.people[at].deeds.size > 0
+    or not records.is_in_plot_with_places(with_them.people[at], with_them.plots)
   require without.people == with_them.people[..at] + with_them.people[at + 1..]
   require without.cemetery == with_them.cemetery, without.plots == with_them.plots
 

@@ -68,6 +68,8 @@ fn Entry.is_dead(self) -> Bool {
   @grave is some(grave) and (@held() is none or not is_filler(grave.date))
 }
 
+fn Entry.is_living_holder(self) -> Bool { @held() is not none and not @is_dead() }
+
 fn Entry.matches(self, term: Term) -> Bool {
   match term {
     :word(word) => @first_name == word or @surname == word
@@ -144,10 +146,20 @@ fn Term.typed(self) -> Text {
   }
 }
 
-fn directory_of(entries: [Entry]) -> Directory {
+// The places of each plot. They're few, so that plots are often full.
+type FewPlaces = Int where 1 <= it <= 6
+type Room = [FewPlaces?; 3]
+
+const no_room_given: Room = [none, none, none]
+
+fn directory_of(entries: [Entry], room: Room = no_room_given) -> Directory {
   file = json.encode(Records {
     cemetery: "Elm Hill",
-    plots: List.filled_by(3, at => Plot { number: "A-{at + 1}", location: none }),
+    plots: List.filled_by(3, at => Plot {
+      number: "A-{at + 1}",
+      location: none,
+      places: room[at].map(places => records.Places(places)),
+    }),
     people: entries.map(entry => entry.as_person()),
   })
 
@@ -157,8 +169,11 @@ fn directory_of(entries: [Entry]) -> Directory {
 fn written(date: When?) -> Str { date?.written else "unknown" }
 
 // Runs of spaces become one, so that the model needn't line anything up.
-fn unpadded_answer(entries: [Entry], query: Str) -> Text {
-  answer(directory_of(entries), query).lines().map(line => line.words().list().join(" ")).join("\n")
+fn unpadded_answer(entries: [Entry], query: Str, room: Room = no_room_given) -> Text {
+  answer(directory_of(entries, room), query)
+    .lines()
+    .map(line => line.words().list().join(" "))
+    .join("\n")
 }
 
 fn Entry.block(self, title: Str) -> Text {
@@ -216,10 +231,15 @@ fn check_near_list(text: Str, title: Str, people: [Entry]) {
       + "Name Born Died Buried Plot Deeds\n{rows}{notice(50, people.size, "people")}"
 }
 
-fn check_plot(entries: [Entry], number: PlotNumber) {
+fn check_plot(entries: [Entry], number: PlotNumber, room: Room = no_room_given) {
   buried = listed(entries).filter(entry => entry.grave?.plot == number)
   holders = listed(entries).filter(entry => entry.held() == number)
   var expected = "% Elm Hill\n\nPlot: A-{number}\n"
+  if room[number - 1] is some(places) {
+    taken = entries.count(entry => entry.grave?.plot == number and not entry.is_living_holder())
+    expected.add("Free places: {if taken > places { 0 } else { places - taken }} of {places}\n")
+  }
+
   if buried.is_empty() { expected.add("\n% No interments are listed.\n") }
   for entry in buried.first_items(200) {
     expected.add("\n{entry.block("Interment")}{entry.burial()}")
@@ -230,7 +250,7 @@ fn check_plot(entries: [Entry], number: PlotNumber) {
   expected.add(notice(200, holders.size, "deed holders"))
   expected.add("\n% Deed holders are shown only if they are recorded as dead.")
 
-  expect unpadded_answer(entries, "a {number}") == expected
+  expect unpadded_answer(entries, "a {number}", room) == expected
 }
 
 fn notice(limit: Int, total: Int, what: Str) -> Text {
@@ -248,8 +268,9 @@ test "a search answers as the model does" (
   check_search(entries, [some(first), second, third].filter_map(term => term), plot)
 }
 
-test "a plot lists whom the model does" (entries: List<Entry>, number: PlotNumber) {
+test "a plot lists whom the model does" (entries: List<Entry>, number: PlotNumber, room: Room) {
   check_plot(entries, number)
+  check_plot(entries, number, room)
 }
 
 // Generated cemeteries are too small to have their lists cut.
@@ -282,6 +303,41 @@ test "an answer is the same without the living" (entries: List<Entry>, term: Ter
   the_dead = directory_of(entries.filter(entry => entry.is_dead()))
   queries: List<Text> = [term.typed(), "A-1", "A-2", "A-3", "{term.typed()} A-1"]
   for query in queries { expect answer(everyone, query) == answer(the_dead, query) }
+}
+
+test "with places, an answer is the same without the living deed holders" (
+  entries: List<Entry>,
+  room: Room,
+  term: Term,
+) {
+  everyone = directory_of(entries, room)
+  the_rest = directory_of(entries.filter(entry => not entry.is_living_holder()), room)
+  queries: List<Text> = [term.typed(), "A-1", "A-2", "A-3", "{term.typed()} A-1"]
+  for query in queries { expect answer(everyone, query) == answer(the_rest, query) }
+}
+
+test "places add one line to their plot's answer, and change nothing else" (
+  entries: List<Entry>,
+  room: Room,
+  term: Term,
+  line: Text,
+) {
+  with_them = directory_of(entries, room)
+  without = directory_of(entries)
+  for at, places in room {
+    var lines = answer(with_them, "A-{at + 1}").split_text("\r\n").map(own => copy own)
+    if places is not none { expect lines.remove(3).starts_with("Free places: ") }
+    expect lines.join("\r\n") == answer(without, "A-{at + 1}")
+  }
+
+  queries: List<Text> = [
+    term.typed(),
+    "{term.typed()}?",
+    "{term.typed()} A-1",
+    "Lee {line}",
+    "help",
+  ]
+  for query in queries { expect answer(with_them, query) == answer(without, query) }
 }
 
 // The model's names are plain ASCII, and these may be anything that a file can hold.
