@@ -49,7 +49,8 @@ after `Plot` if it has none:
     Free places: 1 of 3
 
 Each interment in the plot takes a place, whatever its date, even if the list is cut short. A deed
-takes none. A plot with more interments than places has 0 free.
+takes none. A plot with more interments than places has 0 free. The file is still used, and as it
+starts, the server logs that plot's position.
 
 There's one exception. The interment of a deed holder who is treated as living takes no place, since
 the count would give them away. Anyone else's does, even if it isn't listed, as a funeral that's

@@ -43,6 +43,10 @@ fn load(file: cli.File) -> Directory {
     fail config.exit_error(2, "can't use {file}: {e}")
   }
 
+  for at in records.overfull_plots(all) {
+    Log.line("plots[{at}] needs to be corrected, since it has more interments than places")
+  }
+
   today = time.date(Clock.now())
   for at, person in all.people {
     if privacy.standing(person, today) is :doubtful {

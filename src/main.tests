@@ -304,6 +304,17 @@ test "a plot with places says how many are free" with scenarios {
   })
 }
 
+test "a plot with more interments than places is logged, and a full one isn't" with scenarios {
+  with_records(file_with_places(), () => {
+    since = checkpoint()
+    start([])
+    expect since.was_logged(
+      "plots[5] needs to be corrected, since it has more interments than places"
+    )
+    for at in 0..5 { expect not since.was_logged("plots[{at}]") }
+  })
+}
+
 test "a plot may have 100,000 places" with scenarios {
   with_records(add_places(file_without_places(), "A-13", 100_000), () => {
     expect ask("A-13").contains("\r\nFree places: 99999 of 100000\r\n")
@@ -330,6 +341,17 @@ test "a hidden interment takes a place, unless that would give away a deed holde
       "",
       "% Deed holders are shown only if they are recorded as dead.",
     ]
+  })
+}
+
+test "the log counts hidden interments, even a deed holder's" with scenarios {
+  (deeds, places) = (each("", `, "deeds": ["A-1"]`), each(3, 4))
+  people = doubtful_burials.map(fields => `{"name": "Ann Lee", ` + fields + deeds + "}")
+  with_records(add_places(one_plot_with(people), "A-1", places), () => {
+    since = checkpoint()
+    start([])
+    expect since.was_logged("plots[0] needs to be corrected") == (places == 3)
+    expect not since.was_logged("Lee")
   })
 }
 

@@ -116,6 +116,27 @@ pub fn keys_with_places(plots: [Plot]) -> Set<Text> {
   keys
 }
 
+// Returns the positions of the plots that have more interments than places. It's for the office,
+// so it counts everyone in the file.
+pub fn overfull_plots(all: Records) -> List<Size> {
+  if all.plots.all(plot => plot.places is none) { return [] }
+
+  var interments = Map<Text, Int>()
+  for person in all.people {
+    if person.interment is some(interment) {
+      interments.increment(spelling.plot_key(interment.plot))
+    }
+  }
+
+  var overfull = List<Size>()
+  for at, plot in all.plots {
+    places = plot.places else continue
+    if (interments.get(spelling.plot_key(plot.number)) else 0) > places { overfull.push(at) }
+  }
+
+  overfull
+}
+
 spec fn is_sound(all: Records) -> Bool {
   are_sound_plots(all.plots)
     and every person in all.people { is_sound_person(person, key => has_plot(all.plots, key)) }

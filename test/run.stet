@@ -9,11 +9,11 @@ import tasks
 const people_count = 300_000
 
 // Everyone is a John Smith, which is the worst case for a search. Each has a plot of their own,
-// and a deed to A-0.
+// with two places, and a deed to A-0.
 pub fn cemetery_of(count: Size) -> Text {
   var plots = List<Text>(), people = List<Text>()
   for at in 0..count {
-    plots.push("\{\"number\": \"A-{at}\"}")
+    plots.push("\{\"number\": \"A-{at}\", \"places\": 2}")
     interment = "\{\"plot\": \"A-{at}\", \"date\": \"{1900 + at % 100}\"}"
     people.push("\{\"name\": \"John Smith\", \"interment\": {interment}, \"deeds\": [\"A-0\"]}")
   }
@@ -51,6 +51,7 @@ fn connect_many(port: net.Port, count: Size) -> List<net.Conn> {
 fn check_largest_queries(port: net.Port) {
   _ = ask(port, "A-0", "it shows 200 of {people_count} deed holders")
   _ = ask(port, "A-{people_count - 1}", "Buried:      1999")
+  _ = ask(port, "A-{people_count - 1}", "Free places: 1 of 2")
   _ = ask(port, "smith 1950", "it shows 50 of {people_count / 100} people")
   _ = ask(port, "x".repeat(100_000), "longer than 512 bytes")
 
