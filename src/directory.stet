@@ -1,12 +1,13 @@
 // What visitors may know, arranged for looking things up.
 part near
 
+import time
 import ./dates { PartialDate }
 import ./index { Index }
 import ./names { Names }
 import ./privacy { PublicRecords }
 import ./search { Reading }
-import ./records { Label, Person, Places, Plot }
+import ./records { Label, Person, Places, Plot, Records, is_buried_at }
 import ./spelling
 import ./tally { Tally }
 
@@ -33,6 +34,7 @@ pub type Directory {
   claim is_index_of(@by_deed, @people, holds_deed_to)
   claim is_index_of(@by_term, @people, has_term)
   claim is_index_of(@by_whole_name, @people, has_whole_name)
+  claim every _, count in @unlisted_by_grave { count >= 0 }
 
 spec fn is_index_of(lookup: Index, people: [Person], has_key: fn(Person, Text) -> Bool) -> Bool {
   lookup.size == people.size and every at, person in people {
@@ -59,6 +61,10 @@ pub fn Directory.new(public: PublicRecords) -> Directory {
   // Every plot can be found by its number.
   claim every plot in public.plots { result.plots.has(spelling.plot_key(plot.number)) }
   claim every _, plot in result.plots { public.plots.has(plot) }
+
+  claim every key: Text {
+    result.unlisted_at(key) == public.unlisted_graves.count_of(key)
+  }
 
   people = public.people.sorted_by(person => listing_order(person))
   var by_grave = Index.new()
@@ -96,8 +102,16 @@ pub fn Directory.new(public: PublicRecords) -> Directory {
 }
 
 fn count_each(keys: [Text]) -> Map<Text, Int> {
+  claim every key: Text { (result.get(key) else 0) == keys.count_of(key) }
+  claim every _, count in result { count >= 0 }
+
   var counts = Map<Text, Int>()
-  for key in keys { counts.increment(key) }
+  for at, key in keys {
+    invariant every other: Text { (counts.get(other) else 0) == keys[..at].count_of(other) }
+
+    counts.increment(key)
+  }
+
   counts
 }
 
@@ -170,7 +184,16 @@ pub fn Directory.holders_of(self, plot: Plot) -> Listing {
 
 // Takes the number of a plot, and how many places it has in all.
 pub fn Directory.free_places(self, number: Str, places: Places) -> Size {
+  claim result == max(places - @taken_at(spelling.plot_key(number)), 0)
+  claim 0 <= result <= places
+
+  // A family is never offered the place of someone who is shown as buried there.
+  claim if result > 0 {
+    result + @all_buried_at(spelling.plot_key(number)).size <= places
+  }
+
   key = spelling.plot_key(number)
+  proof positions_select(@people, @by_grave.with_key(key), person => is_buried_at(person, key))
   taken = @by_grave.with_key(key).size + (@unlisted_by_grave.get(key) else 0)
 
   // Old graves often hold more than they were meant to.
@@ -331,6 +354,12 @@ pub spec fn Directory.all_buried_at(self, key: Text) -> [Person] {
   @people.filter(person => is_buried_at(person, key))
 }
 
+pub spec fn Directory.taken_at(self, key: Text) -> Int {
+  @all_buried_at(key).size + @unlisted_at(key)
+}
+
+spec fn Directory.unlisted_at(self, key: Text) -> Int { @unlisted_by_grave.get(key) else 0 }
+
 pub spec fn Directory.all_holders_of(self, key: Text) -> [Person] {
   @people.filter(person => holds_deed_to(person, key))
 }
@@ -398,8 +427,8 @@ spec fn fits_date(person: Person, date: PartialDate) -> Bool {
     or every number in date.numbers() { has_term(person, number) }
 }
 
-spec fn is_buried_at(person: Person, key: Text) -> Bool {
-  person.interment is some(interment) and spelling.plot_key(interment.plot) == key
+spec fn takes_place(person: Person, key: Text, today: time.Date) -> Bool {
+  is_buried_at(person, key) and (person.deeds.size == 0 or privacy.is_recorded_dead(person, today))
 }
 
 spec fn holds_deed_to(person: Person, key: Text) -> Bool {
@@ -439,6 +468,35 @@ proof fn positions_select(people: [Person], found: [Size], passes: fn(Person) ->
     last = people.size - 1
     rest = if found.last() == last { found[..found.size - 1] } else { found }
     positions_select(people[..last], rest, passes)
+  }
+}
+
+// Each interment in the file takes a place, unless it's a deed holder's who is treated as living.
+pub proof fn interments_take_places(all: Records, today: time.Date, key: Text) {
+  require records.has_places(all.plots, key)
+
+  spec public = privacy.publish(all, today)
+  claim if Directory.new(public) returns cemetery {
+    cemetery.taken_at(key) == all.people.count(person => takes_place(person, key, today))
+  }
+
+  listed_and_unlisted_add_up(all.people, all.plots, today, key)
+  if Directory.new(public) returns cemetery {
+    prove cemetery.all_buried_at(key).size
+      == public.people.count(person => is_buried_at(person, key))
+  }
+}
+
+proof fn listed_and_unlisted_add_up(people: [Person], plots: [Plot], today: time.Date, key: Text) {
+  require records.has_places(plots, key)
+
+  spec listed = people.filter(person => privacy.is_recorded_dead(person, today))
+  spec unlisted = people.filter_map(person => privacy.unlisted_place(person, plots, today))
+  claim listed.count(person => is_buried_at(person, key)) + unlisted.count_of(key)
+    == people.count(person => takes_place(person, key, today))
+
+  if people.size > 0 {
+    listed_and_unlisted_add_up(people[..people.size - 1], plots, today, key)
   }
 }
 

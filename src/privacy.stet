@@ -52,24 +52,35 @@ spec fn is_believable(event: PartialDate?, person: Person, today: time.Date) -> 
   true
 }
 
+// Someone who is treated as living still takes a place in their plot, unless they hold a deed.
+pub spec fn unlisted_place(person: Person, plots: [Plot], today: time.Date) -> Text? {
+  interment = person.interment else return none
+  key = spelling.plot_key(interment.plot)
+  is_hidden_without_deed = not is_recorded_dead(person, today) and person.deeds.size == 0
+  if is_hidden_without_deed and records.has_places(plots, key) { key } else { none }
+}
+
 pub fn publish(all: Records, today: time.Date) -> PublicRecords {
   // Those who are recorded as dead are all kept, as they were written, and nobody else is.
   claim result.people == all.people.filter(person => is_recorded_dead(person, today))
   claim result.cemetery == all.cemetery and result.plots == all.plots
 
+  // Of the others, all that's kept is the plot of each who holds no deed, if that plot has places.
+  claim result.unlisted_graves
+    == all.people.filter_map(person => unlisted_place(person, all.plots, today))
+
   people = all.people.filter(person => standing(person, today) is :dead)
   with_places = records.keys_with_places(all.plots)
-  unlisted_graves = all.people
-    .filter_map(person => unlisted_grave(person, today))
-    .filter(key => with_places.has(key))
+  unlisted_graves = all.people.filter_map(person => unlisted_grave(person, with_places, today))
   PublicRecords { cemetery: all.cemetery, plots: all.plots, people, unlisted_graves }
 }
 
 // Returns the key of the plot in which this person takes a place without being shown. A deed holder
 // never does, since the count of free places would give them away.
-fn unlisted_grave(person: Person, today: time.Date) -> Text? {
+fn unlisted_grave(person: Person, with_places: Set<Text>, today: time.Date) -> Text? {
   if not person.deeds.is_empty() or standing(person, today) is :dead { return none }
-  spelling.plot_key(try person.interment?.plot)
+  key = spelling.plot_key(try person.interment?.plot)
+  if with_places.has(key) { key } else { none }
 }
 
 // A doubtful person is treated as living, but their entry needs the cemetery's attention.

@@ -108,8 +108,12 @@ fn check_person(person: Person, at: Int, plot_keys: Set<Text>) {
 
 // Returns the keys of the plots that have `places`.
 pub fn keys_with_places(plots: [Plot]) -> Set<Text> {
+  claim every key: Text { result.has(key) == has_places(plots, key) }
+
   var keys = Set<Text>()
-  for plot in plots {
+  for at, plot in plots {
+    invariant every key: Text { keys.has(key) == has_places(plots[..at], key) }
+
     if plot.places is not none { keys.add(spelling.plot_key(plot.number)) }
   }
 
@@ -119,10 +123,17 @@ pub fn keys_with_places(plots: [Plot]) -> Set<Text> {
 // Returns the positions of the plots that have more interments than places. It's for the office,
 // so it counts everyone in the file.
 pub fn overfull_plots(all: Records) -> List<Size> {
+  claim every at in result { at < all.plots.size }
+  claim every at, plot in all.plots { result.has(at) == is_overfull(plot, all.people) }
+
   if all.plots.all(plot => plot.places is none) { return [] }
 
   var interments = Map<Text, Int>()
-  for person in all.people {
+  for at, person in all.people {
+    invariant every key: Text {
+      (interments.get(key) else 0) == all.people[..at].count(done => is_buried_at(done, key))
+    }
+
     if person.interment is some(interment) {
       interments.increment(spelling.plot_key(interment.plot))
     }
@@ -130,6 +141,11 @@ pub fn overfull_plots(all: Records) -> List<Size> {
 
   var overfull = List<Size>()
   for at, plot in all.plots {
+    invariant every done in overfull { done < at }
+    invariant every done in 0..at {
+      overfull.has(done) == is_overfull(all.plots[done], all.people)
+    }
+
     places = plot.places else continue
     if (interments.get(spelling.plot_key(plot.number)) else 0) > places { overfull.push(at) }
   }
@@ -154,6 +170,15 @@ spec fn is_sound_person(person: Person, is_plot: fn(Text) -> Bool) -> Bool {
     and (if person.interment is some(interment) { is_plot(spelling.plot_key(interment.plot)) })
     and (every number in person.deeds { is_plot(spelling.plot_key(number)) })
     and person.deeds.all_distinct(number => spelling.plot_key(number))
+}
+
+spec fn is_overfull(plot: Plot, people: [Person]) -> Bool {
+  plot.places is some(places)
+    and people.count(person => is_buried_at(person, spelling.plot_key(plot.number))) > places
+}
+
+pub spec fn is_buried_at(person: Person, key: Text) -> Bool {
+  person.interment is some(interment) and spelling.plot_key(interment.plot) == key
 }
 
 pub spec fn is_in_plot_with_places(person: Person, plots: [Plot]) -> Bool {

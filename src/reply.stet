@@ -84,12 +84,66 @@ pub proof fn the_living_leave_no_trace(
   require without.people == with_them.people[..at] + with_them.people[at + 1..]
   require without.cemetery == with_them.cemetery, without.plots == with_them.plots
 
-  claim answer(Directory.new(privacy.publish(with_them, today)), line)
-    == answer(Directory.new(privacy.publish(without, today)), line)
+  claim if privacy.publish(with_them, today) returns one
+      and privacy.publish(without, today) returns other {
+    answer(Directory.new(one), line) == answer(Directory.new(other), line)
+  }
 
-  // The same people are published, and an answer is made from nothing else.
+  // The same people and places are published, and an answer is made from nothing else.
+  prove with_them.people.filter_map(person => privacy.unlisted_place(person, without.plots, today))
+    == without.people.filter_map(person => privacy.unlisted_place(person, without.plots, today))
   prove with_them.people.filter(person => privacy.is_recorded_dead(person, today))
     == without.people.filter(person => privacy.is_recorded_dead(person, today))
+
+  if privacy.publish(with_them, today) returns one
+      and privacy.publish(without, today) returns other {
+    prove identical(one.people, other.people)
+    prove identical(one.unlisted_graves, other.unlisted_graves)
+    answers_are_made_from_what_is_public(one, other, line)
+  }
+}
+
+// Of that exception, an answer shows only the place that they take. It's the same if they're
+// swapped for anyone else who is treated as living and takes a place in that plot.
+pub proof fn only_their_place_shows(
+  all: Records,
+  swapped: Records,
+  at: Size,
+  other: Person,
+  today: time.Date,
+  line: [u8],
+) {
+  require at < all.people.size, privacy.unlisted_place(other, all.plots, today) is not none
+  require privacy.unlisted_place(all.people[at], all.plots, today)
+    == privacy.unlisted_place(other, all.plots, today)
+  require swapped.people == all.people[..at] + [other] + all.people[at + 1..]
+  require swapped.cemetery == all.cemetery, swapped.plots == all.plots
+
+  claim if privacy.publish(all, today) returns before
+      and privacy.publish(swapped, today) returns after {
+    answer(Directory.new(before), line) == answer(Directory.new(after), line)
+  }
+
+  prove all.people == all.people[..at] + [all.people[at]] + all.people[at + 1..]
+  prove all.people.filter_map(person => privacy.unlisted_place(person, all.plots, today))
+    == swapped.people.filter_map(person => privacy.unlisted_place(person, all.plots, today))
+  prove all.people.filter(person => privacy.is_recorded_dead(person, today))
+    == swapped.people.filter(person => privacy.is_recorded_dead(person, today))
+
+  if privacy.publish(all, today) returns before and privacy.publish(swapped, today) returns after {
+    prove identical(before.people, after.people)
+    prove identical(before.unlisted_graves, after.unlisted_graves)
+    answers_are_made_from_what_is_public(before, after, line)
+  }
+}
+
+proof fn answers_are_made_from_what_is_public(
+  one: privacy.PublicRecords,
+  other: privacy.PublicRecords,
+  line: [u8],
+) {
+  require identical(one, other)
+  claim answer(Directory.new(one), line) == answer(Directory.new(other), line)
 }
 
 // Someone who is recorded as dead is found by their own name, their grave and each of their deeds.
@@ -285,6 +339,8 @@ fn describe_plot(cemetery: Directory, plot: Plot) -> Text {
 
 // Returns nothing for a plot without `places`.
 fn free_places_field(cemetery: Directory, plot: Plot) -> Text {
+  claim result == expected_free_places(cemetery, plot)
+
   places = plot.places else return ""
   field("Free places", "{cemetery.free_places(plot.number, places)} of {places}")
 }
@@ -405,6 +461,15 @@ spec fn expected_for_plot(cemetery: Directory, plot: Plot) -> [u8] {
     + expected_notice(200, holders.size, "deed holders")
     + "\n".bytes
     + privacy_notice.bytes
+}
+
+spec fn expected_free_places(cemetery: Directory, plot: Plot) -> [u8] {
+  places = plot.places else return []
+  "Free places: ".bytes
+    + signed_decimal(max(places - cemetery.taken_at(spelling.plot_key(plot.number)), 0))
+    + " of ".bytes
+    + signed_decimal(places)
+    + "\n".bytes
 }
 
 // A list that leaves anyone out says so, with the true total.
