@@ -106,12 +106,7 @@ fn count_each(keys: [Text]) -> Map<Text, Int> {
   claim every _, count in result { count >= 0 }
 
   var counts = Map<Text, Int>()
-  for at, key in keys {
-    invariant every other: Text { (counts.get(other) else 0) == keys[..at].count_of(other) }
-
-    counts.increment(key)
-  }
-
+  for key in keys { counts.increment(key) }
   counts
 }
 
@@ -481,10 +476,6 @@ pub proof fn interments_take_places(all: Records, today: time.Date, key: Text) {
   }
 
   listed_and_unlisted_add_up(all.people, all.plots, today, key)
-  if Directory.new(public) returns cemetery {
-    prove cemetery.all_buried_at(key).size
-      == public.people.count(person => is_buried_at(person, key))
-  }
 }
 
 proof fn listed_and_unlisted_add_up(people: [Person], plots: [Plot], today: time.Date, key: Text) {

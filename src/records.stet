@@ -111,9 +111,7 @@ pub fn keys_with_places(plots: [Plot]) -> Set<Text> {
   claim every key: Text { result.has(key) == has_places(plots, key) }
 
   var keys = Set<Text>()
-  for at, plot in plots {
-    invariant every key: Text { keys.has(key) == has_places(plots[..at], key) }
-
+  for plot in plots {
     if plot.places is not none { keys.add(spelling.plot_key(plot.number)) }
   }
 

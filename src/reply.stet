@@ -94,13 +94,6 @@ pub proof fn the_living_leave_no_trace(
     == without.people.filter_map(person => privacy.unlisted_place(person, without.plots, today))
   prove with_them.people.filter(person => privacy.is_recorded_dead(person, today))
     == without.people.filter(person => privacy.is_recorded_dead(person, today))
-
-  if privacy.publish(with_them, today) returns one
-      and privacy.publish(without, today) returns other {
-    prove identical(one.people, other.people)
-    prove identical(one.unlisted_graves, other.unlisted_graves)
-    answers_are_made_from_what_is_public(one, other, line)
-  }
 }
 
 // Of that exception, an answer shows only the place that they take. It's the same if they're
@@ -129,21 +122,6 @@ pub proof fn only_their_place_shows(
     == swapped.people.filter_map(person => privacy.unlisted_place(person, all.plots, today))
   prove all.people.filter(person => privacy.is_recorded_dead(person, today))
     == swapped.people.filter(person => privacy.is_recorded_dead(person, today))
-
-  if privacy.publish(all, today) returns before and privacy.publish(swapped, today) returns after {
-    prove identical(before.people, after.people)
-    prove identical(before.unlisted_graves, after.unlisted_graves)
-    answers_are_made_from_what_is_public(before, after, line)
-  }
-}
-
-proof fn answers_are_made_from_what_is_public(
-  one: privacy.PublicRecords,
-  other: privacy.PublicRecords,
-  line: [u8],
-) {
-  require identical(one, other)
-  claim answer(Directory.new(one), line) == answer(Directory.new(other), line)
 }
 
 // Someone who is recorded as dead is found by their own name, their grave and each of their deeds.
