@@ -48,13 +48,13 @@ after `Plot` if it has none:
 
     Free places: 1 of 3
 
-Each interment in the plot takes a place, whatever its date, even if the list is cut short. A deed
-takes none. A plot with more interments than places has 0 free. The file is still used, and as it
-starts, the server logs that plot's position.
+Each interment in the plot takes a place, whatever its date, even if the list is cut short. So does
+one that isn't listed, such as a funeral that's entered in advance. A deed takes none. The exception
+is the interment of a deed holder who is treated as living. It takes no place, since the count would
+give them away.
 
-There's one exception. The interment of a deed holder who is treated as living takes no place, since
-the count would give them away. Anyone else's does, even if it isn't listed, as a funeral that's
-entered in advance isn't.
+A plot with more interments than places has 0 free. The file is still used, and as it starts, the
+server logs that plot's position. The log counts every interment, even such a holder's.
 
 ## Near matches
 A search that finds nobody gets the near matches. Since a namesake can hide a relative, a search
@@ -125,7 +125,9 @@ NOTES.md.
 - **The living leave no trace (1).** Exactly those who are recorded as dead, by the rule above and
   to the day, are published. Removing anyone else from the decoded file, even someone whose death is
   in doubt or only a filler, changes no byte of the answer to any query, near matches included. The
-  day is the clock's date in UTC at the start.
+  one exception is someone with no deed whose interment is in a plot with `places`. They take a
+  place, and no answer changes if they're swapped for any other such person in that plot. The day is
+  the clock's date in UTC at the start.
 - **The dead are found (2).** Each is among the matches for their own name, and among the people of
   their grave's plot and of each plot that they held. Every plot is found by its number. A list may
   still be cut before it reaches them, and a name isn't searched for if it's `help` or a plot's
@@ -149,6 +151,11 @@ NOTES.md.
 - **A cut list says so (4).** An answer has the notice, with the true total, exactly when a list has
   over 50 candidates, or over 200 interments, deed holders or deeds in a record. The count of deeds
   in a candidate's row is only tested.
+- **Free places are counted rightly (11).** A plot's answer has the line exactly if the plot has
+  `places`. It gives those, less one for each interment there in the decoded file, apart from those
+  of deed holders who are treated as living. It's never below 0 or above `places`. The plots that
+  are found to be overfull are exactly those with more interments than places, counting everyone's.
+  Logging them is only tested.
 - **One line gets one answer (6).** A connection's handler reads at most one line, and sends nothing
   but the answer to that line, at most once. It has sent it unless it fails, as it does when the
   client is cut off or leaves, or a broad search or one for near matches gets no turn.
@@ -157,9 +164,9 @@ NOTES.md.
   unknown plot and no repeated deed. Visitors are answered only from a file that was accepted.
 
 ## What's checked as it runs
-A text's size and characters, and a year's range, are checked as the file is read. If the checks on
-the file ever let through a person whose plot doesn't exist, asking for their record would panic,
-which ends just that connection.
+A text's size and characters, and the range of a year or of `places`, are checked as the file is
+read. If the checks on the file ever let through a person whose plot doesn't exist, asking for their
+record would panic, which ends just that connection.
 
 ## What's only tested
 - Decoding the JSON and its dates, including refusing a file that's cut off.
@@ -172,6 +179,8 @@ which ends just that connection.
 - The layout of one person's record, row or entry, including that it has their own dates and plot,
   and that an answer is plain text. Answers are compared with a plain model, on generated cemeteries
   and on one whose lists are cut.
+- Rule 12, that adding `places` changes nothing but that one line. Answers with and without them
+  are compared on generated cemeteries.
 - That an answer has at most 128 KB, which is tried with the longest texts and lists of 1,000.
 - All of rule 5, and the errors that are sent when a client is cut off. On real sockets, an answer
   has to come within half a second behind a burst of 3,000 slow clients, when slow clients have
