@@ -51,7 +51,8 @@ after `Plot` if it has none:
 Each interment in the plot takes a place, whatever its date, even if the list is cut short. So does
 one that isn't listed, such as a funeral that's entered in advance. A deed takes none. The exception
 is the interment of a deed holder who is treated as living. It takes no place, since the count would
-give them away.
+give them away. That includes a holder of any plot who has died but whose funeral is still to come,
+so a plot can show room that it doesn't have.
 
 A plot with more interments than places has 0 free. The file is still used, and as it starts, the
 server logs that plot's position. The log counts every interment, even such a holder's.
@@ -117,24 +118,28 @@ With a million people, it starts in 6 to 10 seconds and uses under 1 GB. Looking
 usually takes 5 to 30 ms, and the slowest search that was tried took about 0.2 seconds.
 
 ## What's proved
-The proofs cover the calls that return, so they don't rule out a panic. They take as given,
-whatever it does, the decoding of punycode and the splitting of a text into words, initials, dates
-and plot numbers, which makes a query's *readings*. The numbers in brackets are the rules in
-NOTES.md.
+The numbers in brackets are the rules in NOTES.md. The proofs don't rule out a panic, and they all
+rely on three jobs that are only tested:
 
-- **The living leave no trace (1).** Exactly those who are recorded as dead, by the rule above and
-  to the day, are published. Removing anyone else from the decoded file, even someone whose death is
-  in doubt or only a filler, changes no byte of the answer to any query, near matches included. The
-  one exception is someone with no deed whose interment is in a plot with `places`. They take a
-  place, and no answer changes if they're swapped for any other such person in that plot. The day is
-  the clock's date in UTC at the start.
+- Reading the file's JSON and dates.
+- Working out what a query or a name says: its punycode, whether it ends in `?`, and its words,
+  initials, dates and plot number. Each way of understanding a query is called a *reading*.
+- Printing one person's record, row or entry, with their own dates and plot.
+
+Given those, these rules are proved:
+
+- **A living deed holder leaves no trace (1).** Exactly those who are recorded as dead, by the rule
+  above, are published. That's judged by the date in UTC when the server starts. Taking any other
+  deed holder out of the file changes no byte of any answer, even if their death is in doubt or only
+  a filler. The same goes for a hidden person with no deed, except that their interment takes one of
+  a plot's `places`. Nothing else of them shows.
 - **The dead are found (2).** Each is among the matches for their own name, and among the people of
   their grave's plot and of each plot that they held. Every plot is found by its number. A list may
   still be cut before it reaches them, and a name isn't searched for if it's `help` or a plot's
   number.
-- **Asking again finds them (8).** A reading that has someone's name, and no date or plot but their
-  own, has them among its matches. That a name typed with a date or a plot is read that way is only
-  tested, and it isn't if the whole query is a plot's number.
+- **Asking again finds them (8).** If a search is read as someone's name with their own date or
+  plot, they're among its matches. If the whole query is also a plot's number, it gets that plot
+  instead.
 - **Lists have the right people, in order (2, 3).** A search finds exactly the published people who
   fit all the words, the dates and the plot of one of its readings, and a plot exactly those who are
   buried there or held it. No entry of the file is in a list twice. They're ordered by year of
@@ -151,11 +156,11 @@ NOTES.md.
 - **A cut list says so (4).** An answer has the notice, with the true total, exactly when a list has
   over 50 candidates, or over 200 interments, deed holders or deeds in a record. The count of deeds
   in a candidate's row is only tested.
-- **Free places are counted rightly (11).** A plot's answer has the line exactly if the plot has
-  `places`. It gives those, less one for each interment there in the decoded file, apart from those
-  of deed holders who are treated as living. It's never below 0 or above `places`. The plots that
-  are found to be overfull are exactly those with more interments than places, counting everyone's.
-  Logging them is only tested.
+- **Free places are never below 0 or above `places` (11).** A plot's answer has the line exactly if
+  the plot has `places`. Each interment there takes one, unless it's that of a deed holder who is
+  treated as living. So it isn't proved that a place shown as free really is. The server finds
+  exactly the plots with more interments than places, counting everyone's. Logging them is only
+  tested.
 - **One line gets one answer (6).** A connection's handler reads at most one line, and sends nothing
   but the answer to that line, at most once. It has sent it unless it fails, as it does when the
   client is cut off or leaves, or a broad search or one for near matches gets no turn.
@@ -189,7 +194,8 @@ record would panic, which ends just that connection.
 - Rule 9, and which searches are broad. A plot or a narrow search has to be answered as quickly
   behind 100 queries that match everyone, or that are full of dates, numbers or punycode. The same
   goes for 50 searches for near matches, which mustn't hold up a broad match either. That's
-  tried with 300,000 people, and by slow/million.stet with a million and 100 searches.
+  tried with 300,000 people, and by slow/million.stet with a million and 100 searches. The rule
+  fails when searches for near matches, from many addresses, take every slot (see REVIEWS.md).
 - That the connection closes, and that the log has the positions of doubtful entries and of those to
   correct, and neither a query nor a living person's name.
 
