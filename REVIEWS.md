@@ -54,3 +54,70 @@ README.md or NOTES.md allows each of these. They were seen on 2027-01-06.
 - 35 names in several scripts, without their accents, and again with their date and plot.
 - Lines of 511 to 513 bytes, bad UTF-8, a half-closed connection and a client that trickles.
 - Contrived long searches among a million people. The slowest took 0.23 seconds.
+
+## 2027-01-06, a second review, of 60230d5
+This looked where the review above didn't. Nothing panicked, and no living holder left a trace.
+
+### Bugs
+1. **Twenty clients that hang up lock out other visitors (rule 9).** It's the harm of bug 1 above,
+   but it doesn't take more clients than slots, and plain broad searches do a little of it too.
+   - Input: a million people in 400,000 plots, under `ulimit -n 1024`, which gives 704 slots. 20
+     clients on 20 loopback addresses each send `john`, then ` 1950` 100 times, then ` ?`. Each
+     closes its connection without reading, and does it again 40 ms later. After 8 seconds, a
+     visitor on another address asks for the plot `A-1`, 50 times.
+   - Right answer: the plot, each time, by rule 9. The visitor does get it all 50 times if the same
+     clients wait for their answers, or ask for a plot and hang up.
+   - What it did: `% Error: the server is busy. Try again later.`, 39 times of 50, and 41 in a
+     second run. Once the clients had all gone, the server went on working for 29 seconds. With a
+     plain `Jon Smiht` every 10 ms, it was 31 of 50. From 10 addresses, the visitor always got in.
+   - With no near matches at all, 800 clients on 100 addresses that send `j` and wait for the answer
+     got the visitor refused 3 times of 50, in both of two runs. If they ask for a plot, it's never.
+2. **The initial Æ doesn't find a name that begins with it.**
+   - Input: Ægir Hansen and Øyvind Berg are buried here. The search is `Æ. Hansen`.
+   - Right answer: his record, as `Ø. Berg` gets Øyvind's. README.md says that a search finds "those
+     whose names have all of these words or initials", and Æ is one letter in Icelandic and Danish.
+   - What it did: "No match", with no near match, even for `Æ. Hansen?`. So did `Œ. Roy` for Œdipe
+     Roy, and `Ĳ Bakker` for Ĳsbrand Bakker. `A Hansen` does find him.
+   - The reverse fails too. With `Æ. Holm` in the file, `Ægir Holm` gets "No match", where
+     README.md's fourth kind of difference makes them near. `Øyvind Lund` does get `Ø. Lund`.
+3. **A space that isn't ASCII spoils a call for help (minor).**
+   - Input: `help` with a no-break space (U+00A0) before or after it, `?` with one after it, or a
+     line that has only an ideographic space (U+3000).
+   - Right answer: the instructions, as `help` and a tab gets. NOTES.md says that any of Unicode's
+     white space counts as a space in a query.
+   - What it did: it searched. `help` listed Kelp Jones as a near match, and the other two got "No
+     match".
+
+### For the owner to decide
+README.md or NOTES.md allows each of these.
+
+1. **A filler in one date hides someone whose death is plainly recorded.** Each of these is left out
+   of their plot's answer, and logged as doubtful:
+   - No deed, born 1920, died 1985-03-02, and the filler 1900-01-01 for the burial's date.
+   - No deed, born 1920, buried 1985-03-06, `"dead": true`, and that filler for `died`.
+   - A deed, died 1955-03-02, buried 1955-03-06, `"dead": true`, and the filler 1970-01-01 for
+     `born`. An office that writes this filler loses every holder who died before 1970 and whose
+     birth isn't known.
+2. **A plot that doesn't exist can get a stranger's record.** With no plot A-1944, `A-1944` gets the
+   record of Ann Lee, who died in 1944 and is buried in B-1. So does `Lee A-1944`. Nothing says that
+   there's no such plot. It can happen wherever plots have four digits.
+3. **A deed holder with a birth in the future can be shown, and isn't logged.** One with
+   `"born": "2060"` is shown if they have an undated interment, or `"dead": true`. That follows
+   README.md's rule, but NOTES.md reads as if such a birth always hides a holder.
+4. **A mark of writing direction refuses the whole file.** A Hebrew name that begins with an unseen
+   U+200F, as pasted text can, is taken to have a control character. The error gives its position.
+
+### What was tried, and held
+- 13,554 searches for a person by their name, date and plot, with and without `?`, in 30 cemeteries
+  with odd ones such as `Unknown 1980-03`, `12½`, `№ 9` and `أ-١٥`. Each listed that name and grave.
+  No answer changed when living holders with the same names and plots were added.
+- Names with joiners, soft hyphens, vowel points or private characters, and ones that look like an
+  HTTP request. Plots in Arabic, Devanagari and Thai digits. Dates in other forms were refused.
+- A file with a byte order mark and nobody in it, an indented one of 372 MB, and 20 holders with
+  100,000 deeds each, whose answers took under 50 ms. A log that wasn't read for 7 seconds still had
+  all 100,000 doubtful entries.
+- An answer of 104 KB came whole to a client that took 15 seconds to read it, to one that had
+  half-closed, and to ones that sent a second line.
+- On one core, behind 50 long searches for near matches, a plot or a match took 20 ms at most. One
+  address that floods and hangs up kept nobody else out. SIGTERM in a flood ended it in under 4
+  seconds, with 0.
