@@ -221,6 +221,69 @@ test "a burial before the birth is logged as an entry to correct" with scenarios
   })
 }
 
+// The sample, with more plots and people. Tom Reed is people[6], and Al Vale is people[12].
+fn with_hard_cases(scenario: fn()) {
+  plots = `{"number": "D-1", "places": 2}, {"number": "D-2", "places": 4}, {"number": "Æ-12"},`
+  dated = """
+    ,\{"name": "Tom Reed", "died": "1990", "interment": \{"plot": "D-1"}},
+    \{"name": "Ada Reed", "born": "1940", "died": "2027-01-03", "deeds": ["D-1"],
+     "interment": \{"plot": "D-1", "date": "2999-01-09"}},
+    \{"name": "Bo Lind", "dead": true, "interment": \{"plot": "D-2", "date": "2999-01-09"}},
+    \{"name": "Eva Lind", "born": "1960", "deeds": ["D-2"],
+     "interment": \{"plot": "D-2", "date": "2999-01-09"}},
+    \{"name": "Ivo Lind", "born": "1960", "died": "1970-01-01", "deeds": ["D-2"],
+     "interment": \{"plot": "D-2", "date": "2999-01-09"}},
+    \{"name": "Una Lind", "interment": \{"plot": "D-2", "date": "2999-01-09"}},
+    \{"name": "Al Vale", "born": "1920", "died": "1985-03-02",
+     "interment": \{"plot": "B-7", "date": "1900-01-01"}},
+    \{"name": "Bea Vale", "born": "1920", "died": "1900-01-01",
+     "interment": \{"plot": "B-7", "date": "1985-03-06"}},
+    \{"name": "Cy Vale", "born": "1970-01-01", "died": "1955-03-02", "deeds": ["B-7"],
+     "interment": \{"plot": "B-7", "date": "1955-03-06"}},
+    \{"name": "Di Vale", "born": "1958", "died": "1900-01-01", "deeds": ["B-7"],
+     "interment": \{"plot": "B-7", "date": "1900-01-01"}},
+    \{"name": "Ed Vale", "born": "1960", "died": "1906", "deeds": ["B-7"],
+     "interment": \{"plot": "B-7", "date": "1900-01-01"}},
+    \{"name": "Flo Vale", "born": "1958", "interment": \{"plot": "B-7", "date": "1900-01-01"}}
+    """
+  undated = [
+    "Ægir Hansen", "Anna Hansen", "Œdipe Roy", "IJsbrand Bakker", "Æ. Holm", "Kelp Jones",
+  ].map(name => `,{"name": "` + name + `", "interment": {"plot": "C-1"}}`)
+  file = sample
+    .replace(`"plots": [`, `"plots": [` + plots)
+    .replace("\n  ]\n}", "{dated}{undated.join("")}]}")
+  with_records(file, scenario)
+}
+
+// Returns the values of an answer's fields that have this title.
+fn fields_of(answer: Str, title: Str) -> List<Text> {
+  answer.lines().filter_map(line => line.strip_prefix("{title}:").map(value => copy value.trim()))
+}
+
+test "a booked funeral hides only someone whose death isn't plain" with scenarios {
+  with_hard_cases(() => {
+    since = checkpoint()
+    start([])
+    ada = ask("Ada Reed")
+    expect fields_of(ada, "Name") == ["Ada Reed"] and fields_of(ada, "Buried") == ["2999-01-09"]
+
+    d1 = ask("D-1")
+    expect fields_of(d1, "Free places") == ["0 of 2"]
+    expect fields_of(d1, "Interment") == ["Tom Reed", "Ada Reed"]
+    expect fields_of(d1, "Deed holder") == ["Ada Reed"]
+
+    expect fields_of(ask("Lind"), "Name") == ["Bo Lind"]
+    for name in ["Eva Lind", "Ivo Lind", "Una Lind"] { expect ask(name) == from_elm_hill(no_match) }
+
+    d2 = ask("D-2")
+    expect fields_of(d2, "Free places") == ["2 of 4"]
+    expect fields_of(d2, "Interment") == ["Bo Lind"] and fields_of(d2, "Deed holder").is_empty()
+
+    for at in [7, 8] { expect not since.was_logged("people[{at}]") }
+    for at in [9, 10, 11] { expect since.was_logged("people[{at}] is treated as living") }
+  })
+}
+
 // A scene's clock begins just after 09:00 UTC on 2027-03-01.
 test "a death or a burial counts from the first start on its day, in UTC" with scenarios {
   event = each(`"died": "DAY"`, `"interment": {"plot": "A-1", "date": "DAY"}`)
