@@ -35,6 +35,24 @@ spec fn means_none(event: PartialDate?) -> Bool {
       | (1970, 1, 1)
 }
 
+spec fn is_plainly_dead(person: Person, today: time.Date) -> Bool {
+  person.dead == true
+    or has_happened(person.died, today)
+    or has_happened(person.interment?.date, today)
+}
+
+spec fn has_happened(event: PartialDate?, today: time.Date) -> Bool {
+  event is not none and not means_none(event) and not is_to_come(event, today)
+}
+
+spec fn is_to_come(event: PartialDate?, today: time.Date) -> Bool {
+  event is some(date) and dates.precedes(:day(today), date)
+}
+
+spec fn precedes_birth(event: PartialDate?, person: Person) -> Bool {
+  event is some(date) and person.born is some(birth) and dates.precedes(date, birth)
+}
+
 // README.md's rule for who is recorded as dead. Everyone else is treated as living.
 pub spec fn is_recorded_dead(person: Person, today: time.Date) -> Bool {
   not may_be_alive(person)
@@ -112,6 +130,15 @@ pub fn standing(person: Person, today: time.Date) -> Standing {
   claim if not may_be_alive(person)
       and is_in_lifetime(person.died, person, today)
       and is_in_lifetime(person.interment?.date, person, today) {
+    result is :dead
+  }
+
+  // No date of burial hides someone whose death is plain, unless it's before their birth.
+  claim if is_plainly_dead(person, today)
+      and person.dead != false
+      and not is_to_come(person.died, today)
+      and not precedes_birth(person.died, person)
+      and not precedes_birth(person.interment?.date, person) {
     result is :dead
   }
 
