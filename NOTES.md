@@ -1,10 +1,7 @@
 # Notes
 
 ## Open questions
-- **Should the interment of a deed holder who is treated as living take a place?** The ticket counts
-  every interment, but the count would give that holder away, against rule 1. Here it takes none. So
-  a plot shows a place too many for each such entry, as for a holder's reserved grave, or their
-  funeral that's entered in advance. The log has these entries' positions.
+None.
 
 ## Rules that must always hold
 1. Nobody can learn anything about a living deed holder, not even from a count or a failed search,
@@ -25,6 +22,8 @@
     don't match.
 11. A plot's free places are never below 0, or above its `places`.
 12. Adding `places` to a plot changes nothing in any answer but that one line.
+13. If my relative's death is plain, a booked funeral doesn't hide them.
+14. The interment of a deed holder who is treated as living takes no place.
 
 ## Other rules
 - Only a person's own entry records their death. Great age doesn't count, and nor does sharing a
@@ -66,7 +65,7 @@
 - A search ends in `?` if it does once its punycode is decoded, whatever spaces follow. The `?` is
   no part of a date or of punycode before it.
 - "The future" is judged once, by the date in UTC when the server starts. So someone whose funeral
-  is entered in advance is hidden until a start on or after that day.
+  is entered in advance is hidden until a start on or after that day, unless their death is plain.
 - A year before 1000 is a mistake in the file, and so is a field that README.md doesn't list.
 - `places` is written in digits alone, so `3.0` and `1e2` are mistakes too.
 - A line has to end in CR LF or LF to be answered, and anything after it is ignored. A client

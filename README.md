@@ -51,8 +51,8 @@ after `Plot` if it has none:
 Each interment in the plot takes a place, whatever its date, even if the list is cut short. So does
 one that isn't listed, such as a funeral that's entered in advance. A deed takes none. The exception
 is the interment of a deed holder who is treated as living. It takes no place, since the count would
-give them away. That includes a holder of any plot who has died but whose funeral is still to come,
-so a plot can show room that it doesn't have.
+give them away. That includes a holder of any plot whose funeral is booked but whose death isn't
+recorded, so a plot can show room that it doesn't have.
 
 A plot with more interments than places has 0 free. The file is still used, and as it starts, the
 server logs that plot's position. The log counts every interment, even such a holder's.
@@ -102,8 +102,11 @@ place, and not a reservation. Put a former name in `name`, so that it's found to
 Texts are shown as they're written. So keep living people out of a plot's `location`, and give joint
 deed holders an entry each.
 
-A person is **recorded as dead** by `died`, by an `interment`, or by `"dead": true`. But they're
-treated as living if the entry also has `"dead": false`, or a death or burial that's in the future.
+A person is **recorded as dead** by `died`, by an `interment`, or by `"dead": true`. Their death is
+**plain** if the entry has `"dead": true`, or a date of death or burial that's neither a filler nor
+in the future. But they're treated as living if the entry also has `"dead": false` or a death in the
+future, or a burial in the future when their death isn't plain.
+
 A death or burial before their birth has that effect too, if they hold a deed or that date is a
 filler. Otherwise they're shown with their dates as written. As it starts, the server logs the
 positions of all these entries, and says which are treated as living and which only need correcting.

@@ -56,18 +56,15 @@ spec fn precedes_birth(event: PartialDate?, person: Person) -> Bool {
 // README.md's rule for who is recorded as dead. Everyone else is treated as living.
 pub spec fn is_recorded_dead(person: Person, today: time.Date) -> Bool {
   not may_be_alive(person)
-    and is_believable(person.died, person, today)
-    and is_believable(person.interment?.date, person, today)
+    and not is_to_come(person.died, today)
+    and (is_plainly_dead(person, today) or not is_to_come(person.interment?.date, today))
+    and is_believable(person.died, person)
+    and is_believable(person.interment?.date, person)
 }
 
-spec fn is_believable(event: PartialDate?, person: Person, today: time.Date) -> Bool {
-  date = event else return true
-  if dates.precedes(:day(today), date) { return false }
-  if person.born is some(birth) and dates.precedes(date, birth) {
-    return person.deeds.size == 0 and not means_none(event)
-  }
-
-  true
+spec fn is_believable(event: PartialDate?, person: Person) -> Bool {
+  if not precedes_birth(event, person) { return true }
+  person.deeds.size == 0 and not means_none(event)
 }
 
 // Someone who is treated as living still takes a place in their plot, unless they hold a deed.
@@ -114,9 +111,14 @@ pub fn standing(person: Person, today: time.Date) -> Standing {
   // A date of death in a year that's still to come doesn't expose anyone.
   claim if person.died is some(date) and date.year_number() > today.year { result is not :dead }
 
-  // Nor does a death or a funeral that's entered even a day in advance.
+  // Nor does a death that's entered even a day in advance, or such a funeral without a death.
   claim if person.died is some(:day(day)) and today < day { result is not :dead }
-  claim if person.interment?.date is some(:day(day)) and today < day { result is not :dead }
+  claim if person.interment?.date is some(:day(day))
+      and today < day
+      and person.dead != true
+      and (person.died is none or means_none(person.died)) {
+    result is not :dead
+  }
 
   // A grave that's only reserved doesn't expose its holder, whatever fillers the office wrote.
   claim if person.deeds.size > 0
@@ -154,13 +156,26 @@ pub fn standing(person: Person, today: time.Date) -> Standing {
   has_sign_of_death = person.dead == true or person.died is not none or person.interment is not none
   if not has_sign_of_death { return :living }
 
-  has_death = person.dead == true or (person.died is not none and not is_filler(person.died))
-  may_be_reserved = not person.deeds.is_empty() and is_filler(person.interment?.date)
+  buried = person.interment?.date
+  is_plain = has_plain_death(person, today)
+  may_be_reserved = not person.deeds.is_empty() and is_filler(buried)
   has_burial = person.interment is not none and not may_be_reserved
   is_contradicted = person.dead == false
-    or casts_doubt(person.died, person, today)
-    or casts_doubt(person.interment?.date, person, today)
-  if (has_death or has_burial) and not is_contradicted { :dead } else { :doubtful }
+    or is_in_future(person.died, today)
+    or (is_in_future(buried, today) and not is_plain)
+    or casts_doubt(person.died, person)
+    or casts_doubt(buried, person)
+  if (is_plain or has_burial) and not is_contradicted { :dead } else { :doubtful }
+}
+
+fn has_plain_death(person: Person, today: time.Date) -> Bool {
+  person.dead == true or [person.died, person.interment?.date].any(event => {
+    event is not none and not is_filler(event) and not is_in_future(event, today)
+  })
+}
+
+fn is_in_future(event: PartialDate?, today: time.Date) -> Bool {
+  event is some(date) and PartialDate.day(today).is_surely_before(date)
 }
 
 // Office systems write these days for "none".
@@ -174,10 +189,8 @@ const fillers: List<time.Date> = [
 fn is_filler(event: PartialDate?) -> Bool { event is some(:day(day)) and fillers.has(day) }
 
 // A date before the birth may be only a slip, which is no reason to hide someone who held no deed.
-fn casts_doubt(event: PartialDate?, person: Person, today: time.Date) -> Bool {
-  date = event else return false
-  PartialDate.day(today).is_surely_before(date)
-    or (is_before_birth(event, person) and (not person.deeds.is_empty() or is_filler(event)))
+fn casts_doubt(event: PartialDate?, person: Person) -> Bool {
+  is_before_birth(event, person) and (not person.deeds.is_empty() or is_filler(event))
 }
 
 pub fn has_dates_out_of_order(person: Person) -> Bool {

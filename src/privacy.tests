@@ -46,6 +46,23 @@ test "an interment that's dated with a filler records a death only without a dee
   expect standing_of(holder + `, "died": "1900"`) == :dead
 }
 
+test "a funeral that's still to come hides anyone whose death isn't plain, and nobody else" {
+  booked = `"interment": {"plot": "A-1", "date": "` + each("2027-01-07", "2027-02", "9999") + `"}`
+  entry = booked + each("", `, "deeds": ["A-1"]`)
+  for death in [`, "dead": true`, `, "died": "2027-01-06"`, `, "died": "2027"`] {
+    expect standing_of(entry + death) == :dead
+  }
+
+  for doubt in [
+    "",
+    `, "died": "1970-01-01"`,
+    `, "died": "2027-01-07", "dead": true`,
+    `, "died": "2027-01-03", "dead": false`,
+  ] {
+    expect standing_of(entry + doubt) == :doubtful
+  }
+}
+
 test "a birth in the future hides only a deed holder" {
   entry = `"born": "2950", "interment": {"plot": "A-1", "date": "1990"}`
   expect standing_of(entry) == :dead and standing_of(entry + `, "deeds": ["A-1"]`) == :doubtful

@@ -54,11 +54,18 @@ fn Entry.deeds(self) -> List<records.Label> {
   if @held() is some(number) { ["A-{number}"] } else { [] }
 }
 
+fn is_future(date: When?) -> Bool { (date?.first else 0) > When.today.first }
+
+fn Entry.is_plainly_dead(self) -> Bool {
+  @dead == true
+    or [@died, @grave?.date].any(date => not (date is none or is_filler(date) or is_future(date)))
+}
+
 fn Entry.is_dead(self) -> Bool {
-  if @dead == false { return false }
+  if @dead == false or is_future(@died) { return false }
+  if is_future(@grave?.date) and not @is_plainly_dead() { return false }
   for event in [@died, @grave?.date] {
     date = event else continue
-    if date.first > When.today.first { return false }
     if date.last < (@born?.first else 0) and (@held() is not none or is_filler(date)) {
       return false
     }
@@ -112,7 +119,7 @@ fn Entry.is_named(self, terms: [Term]) -> Bool {
 // Those who are recorded as dead, by year and then in the file's order.
 fn listed(entries: [Entry]) -> List<Entry> {
   var result = List<Entry>()
-  for year in [some(1900), 1901, 1902, 1970, 2027, none] {
+  for year in [some(1900), 1901, 1902, 1970, 2027, 9999, none] {
     for entry in entries {
       if entry.is_dead() and (entry.died else entry.grave?.date)?.year() == year {
         result.push(entry)
