@@ -284,6 +284,28 @@ test "a booked funeral hides only someone whose death isn't plain" with scenario
   })
 }
 
+test "a filler hides only someone whose death isn't plain" with scenarios {
+  with_hard_cases(() => {
+    since = checkpoint()
+    start([])
+    b7 = ask("B-7")
+    expect fields_of(b7, "Interment") == ["Bea Vale", "Cy Vale", "Al Vale"]
+    expect fields_of(b7, "Deed holder") == ["Cy Vale"]
+
+    expect candidates("Vale") == [
+      "Bea Vale 1920 1900-01-01 1985-03-06 B-7 -",
+      "Cy Vale 1970-01-01 1955-03-02 1955-03-06 B-7 B-7",
+      "Al Vale 1920 1985-03-02 1900-01-01 B-7 -",
+    ]
+
+    for at in [12, 13, 14] {
+      expect since.was_logged("people[{at}] needs to be corrected")
+    }
+
+    for at in [15, 16, 17] { expect since.was_logged("people[{at}] is treated as living") }
+  })
+}
+
 // A scene's clock begins just after 09:00 UTC on 2027-03-01.
 test "a death or a burial counts from the first start on its day, in UTC" with scenarios {
   event = each(`"died": "DAY"`, `"interment": {"plot": "A-1", "date": "DAY"}`)
