@@ -135,12 +135,11 @@ pub fn standing(person: Person, today: time.Date) -> Standing {
     result is :dead
   }
 
-  // No date of burial hides someone whose death is plain, unless it's before their birth.
+  // Neither a filler nor a booked funeral hides someone whose death is plain.
   claim if is_plainly_dead(person, today)
       and person.dead != false
       and not is_to_come(person.died, today)
-      and not precedes_birth(person.died, person)
-      and not precedes_birth(person.interment?.date, person) {
+      and (person.deeds.size == 0 or are_real_dates_in_order(person)) {
     result is :dead
   }
 
@@ -199,6 +198,16 @@ pub fn has_dates_out_of_order(person: Person) -> Bool {
 
 fn is_before_birth(event: PartialDate?, person: Person) -> Bool {
   event is some(date) and person.born is some(birth) and date.is_surely_before(birth)
+}
+
+spec fn are_real_dates_in_order(person: Person) -> Bool {
+  real = Person { ..person, born: unless_filler(person.born) }
+  not precedes_birth(unless_filler(person.died), real)
+    and not precedes_birth(unless_filler(person.interment?.date), real)
+}
+
+spec fn unless_filler(event: PartialDate?) -> PartialDate? {
+  if means_none(event) { none } else { event }
 }
 
 spec fn is_in_lifetime(event: PartialDate?, person: Person, today: time.Date) -> Bool {
