@@ -22,7 +22,7 @@ None.
     don't match.
 11. A plot's free places are never below 0, or above its `places`.
 12. Adding `places` to a plot changes nothing in any answer but that one line.
-13. If my relative's death is plain, a booked funeral doesn't hide them.
+13. If my relative's death is plain, neither a filler nor a booked funeral hides them.
 14. The interment of a deed holder who is treated as living takes no place.
 
 ## Other rules

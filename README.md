@@ -108,14 +108,16 @@ in the future. But they're treated as living if the entry also has `"dead": fals
 future, or a burial in the future when their death isn't plain.
 
 A death or burial before their birth has that effect too, if they hold a deed or that date is a
-filler. Otherwise they're shown with their dates as written. As it starts, the server logs the
-positions of all these entries, and says which are treated as living and which only need correcting.
+filler. It doesn't if their death is plain and either of those two dates is a filler. Those who are
+shown have their dates as written. As it starts, the server logs the position of each entry that's
+treated as living despite a sign of death. It also logs, as needing to be corrected, each one that's
+shown with a death or burial before the birth.
 
 Office systems write a **filler** for "none": 1753-01-01, 1899-12-30, 1900-01-01 or 1970-01-01. No
 others are recognized, so any other past date is taken for a real one. A `died` that's a filler
-doesn't record a death by itself, so the person is treated as living, and their position is logged.
-Nor does a deed holder's interment that's dated with a filler, since the grave may only be reserved.
-To record a true death or burial on one of those days, add `"dead": true`.
+doesn't record a death by itself. Nor does a deed holder's interment that's dated with a filler,
+since the grave may only be reserved. To record a true death or burial on one of those days, add
+`"dead": true`.
 
 With a million people, it starts in 6 to 10 seconds and uses under 1 GB. Looking for near matches
 usually takes 5 to 30 ms, and the slowest search that was tried took about 0.2 seconds.

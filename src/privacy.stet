@@ -58,13 +58,14 @@ pub spec fn is_recorded_dead(person: Person, today: time.Date) -> Bool {
   not may_be_alive(person)
     and not is_to_come(person.died, today)
     and (is_plainly_dead(person, today) or not is_to_come(person.interment?.date, today))
-    and is_believable(person.died, person)
-    and is_believable(person.interment?.date, person)
+    and is_believable(person.died, person, today)
+    and is_believable(person.interment?.date, person, today)
 }
 
-spec fn is_believable(event: PartialDate?, person: Person) -> Bool {
-  if not precedes_birth(event, person) { return true }
-  person.deeds.size == 0 and not means_none(event)
+spec fn is_believable(event: PartialDate?, person: Person, today: time.Date) -> Bool {
+  not precedes_birth(event, person)
+    or (person.deeds.size == 0 and not means_none(event))
+    or (is_plainly_dead(person, today) and (means_none(event) or means_none(person.born)))
 }
 
 // Someone who is treated as living still takes a place in their plot, unless they hold a deed.
@@ -162,8 +163,8 @@ pub fn standing(person: Person, today: time.Date) -> Standing {
   is_contradicted = person.dead == false
     or is_in_future(person.died, today)
     or (is_in_future(buried, today) and not is_plain)
-    or casts_doubt(person.died, person)
-    or casts_doubt(buried, person)
+    or casts_doubt(person.died, person, is_plain)
+    or casts_doubt(buried, person, is_plain)
   if (is_plain or has_burial) and not is_contradicted { :dead } else { :doubtful }
 }
 
@@ -188,7 +189,9 @@ const fillers: List<time.Date> = [
 fn is_filler(event: PartialDate?) -> Bool { event is some(:day(day)) and fillers.has(day) }
 
 // A date before the birth may be only a slip, which is no reason to hide someone who held no deed.
-fn casts_doubt(event: PartialDate?, person: Person) -> Bool {
+// And a filler that's out of order says nothing against a plain death.
+fn casts_doubt(event: PartialDate?, person: Person, is_death_plain: Bool) -> Bool {
+  if is_death_plain and (is_filler(event) or is_filler(person.born)) { return false }
   is_before_birth(event, person) and (not person.deeds.is_empty() or is_filler(event))
 }
 

@@ -63,6 +63,24 @@ test "a funeral that's still to come hides anyone whose death isn't plain, and n
   }
 }
 
+test "a filler that's out of order hides a deed holder, unless their death is plain" {
+  entry = `"deeds": ["A-1"], ` + each(
+    `"born": "1975", "died": "1970-01-01", "interment": {"plot": "A-1"}`,
+    `"born": "1975", "interment": {"plot": "A-1", "date": "1753-01-01"}`,
+    `"born": "1970-01-01", "died": "1899-12-30", "interment": {"plot": "A-1"}`,
+  )
+  expect standing_of(entry) == :doubtful and standing_of(entry + `, "dead": true`) == :dead
+}
+
+test "a filler excuses no other date that's out of order" {
+  expect standing_with(
+    `"dead": true, ` + each(
+      `"died": "1906", "interment": {"plot": "A-1", "date": "1900-01-01"}`,
+      `"died": "1900-01-01", "interment": {"plot": "A-1", "date": "1906"}`,
+    )
+  ) == :doubtful
+}
+
 test "a birth in the future hides only a deed holder" {
   entry = `"born": "2950", "interment": {"plot": "A-1", "date": "1990"}`
   expect standing_of(entry) == :dead and standing_of(entry + `, "deeds": ["A-1"]`) == :doubtful

@@ -66,6 +66,7 @@ fn Entry.is_dead(self) -> Bool {
   if is_future(@grave?.date) and not @is_plainly_dead() { return false }
   for event in [@died, @grave?.date] {
     date = event else continue
+    if @is_plainly_dead() and (is_filler(date) or is_filler(@born)) { continue }
     if date.last < (@born?.first else 0) and (@held() is not none or is_filler(date)) {
       return false
     }
