@@ -522,6 +522,25 @@ test "a name matches by whole words and initials, in any order" with scenarios {
   })
 }
 
+test "Æ, Œ and Ĳ are initials" with scenarios {
+  with_hard_cases(() => {
+    for query in ["Æ. Hansen", "hansen æ", "AE Hansen"] {
+      expect fields_of(ask(query), "Name") == ["Ægir Hansen"]
+    }
+
+    expect candidates("A Hansen").map(row => copy row.cut(' ').0) == ["Ægir", "Anna"]
+    expect fields_of(ask("Œ. Roy"), "Name") == ["Œdipe Roy"]
+    for query in ["Ĳ Bakker", "IJ. Bakker"] {
+      expect fields_of(ask(query), "Name") == ["IJsbrand Bakker"]
+    }
+
+    for number in ["Æ-12", "A-12"] { expect fields_of(ask(number), "Plot") == [number] }
+
+    expect nearest("Ægir Holm") == ["Æ. Holm unkn"]
+    expect ask("Anna Holm") == from_elm_hill(no_match)
+  })
+}
+
 test "an acute accent will do for an apostrophe" with scenarios {
   with_server(() => {
     expect ask("O\u{b4}Brien").contains("Mary Smith (née O'Brien)")
