@@ -27,6 +27,9 @@ type Word =
   | vanderberg
   | derberg
   | vanderburg
+  | i
+  | ij
+  | ijs
   | n1900
   | n07
 
@@ -62,6 +65,10 @@ fn slips(a: Str, b: Str) -> Int {
   fewest[a.size][b.size]
 }
 
+fn is_initial_of(initial: Str, word: Str) -> Bool {
+  word.starts_with(initial) and (initial.size == 1 or initial is "ae" | "oe" | "ij")
+}
+
 const never_near = 100
 
 // The fewest differences that account for the search's words from this one on.
@@ -71,13 +78,13 @@ fn word_differences(asked: [Text], at: Int, name: [Text]) -> Int {
 
   var alone = [never_near].list()
   for place, own in name {
-    if word == own or word == own[..1] { alone.push(0) }
+    if word == own or is_initial_of(word, own) { alone.push(0) }
     longer = max(word.size, own.size)
     count = slips(word, own)
     if (count == 1 and longer >= 4) or (count == 2 and longer >= 7) { alone.push(count) }
     if [2, 3].any(size => name.slice(place, place + size)?.join("") == word) { alone.push(1) }
     if "{word} {own}" is "wm william" | "william wm" | "jno john" | "john jno" { alone.push(1) }
-    if not is_last and own == word[..1] { alone.push(1) }
+    if not is_last and is_initial_of(own, word) { alone.push(1) }
   }
 
   if at > 0 and not is_last and not name.has(word) { alone.push(1) }
@@ -198,6 +205,27 @@ test "so they are if a search repeats its words" {
     [Word.van].list() + repeated.repeat(each(2..7)) + each([:berg], [:van, :der, :berg])
   asked = Search { words, year: none, month: none, has_plot: false }
   _ = check_near(directory_of(entries), entries, [asked])
+}
+
+test "so they are if an initial has two letters, which could also be a word or two initials" {
+  words: List<Word> = [:i, :j, :ij, :ijs, :berg]
+  var names = List<Words>()
+  for first in words {
+    names.push([first])
+    for second in words {
+      names.push([first, second])
+      for third in words { names.push([first, second, third]) }
+    }
+  }
+
+  entries = names
+    .filter(name => name.size < 3)
+    .map(name => Entry { name, born: none, died: none, is_in_first_plot: true })
+  cemetery = directory_of(entries)
+  for name in names {
+    asked = Search { words: name, year: none, month: none, has_plot: false }
+    _ = check_near(cemetery, entries, [asked])
+  }
 }
 
 // Names are often runs of `Word.all`, so that van, der and berg are neighbors.

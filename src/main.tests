@@ -541,6 +541,18 @@ test "Æ, Œ and Ĳ are initials" with scenarios {
   })
 }
 
+test "so they are however they're written, in the search or in the file" with scenarios {
+  forms: List<Text> = each(["Æ", "ǽ", "AE", "Ae"], ["Œ", "œ", "OE"], ["Ĳ", "ĳ", "IJ"])
+  people = forms.flat_map(form => [buried("{form}rn Lee", 1900), buried("{form}. Orr", 1900)])
+  with_records(one_plot_with(people), () => {
+    for form in forms {
+      expect ask("{form}. Lee").contains("% {forms.size} people match.")
+      expect nearest("{form}rn Orr").size == forms.size
+      expect ask("Orr {form}rn") == "% Elm Hill\r\n\r\n{no_match}\r\n"
+    }
+  })
+}
+
 test "an acute accent will do for an apostrophe" with scenarios {
   with_server(() => {
     expect ask("O\u{b4}Brien").contains("Mary Smith (née O'Brien)")
