@@ -47,6 +47,8 @@ None.
 - A month or a day is written as in the file, and set off by spaces or commas. An unknown date fits
   nothing. A date's numbers are still words too, so `Unknown 1980-03` finds someone of that name.
 - Part of a word doesn't match, apart from its initial. A hyphen separates words.
+- Apart from being initials, Æ, Œ and Ĳ count as two letters each, as AE, OE and IJ do. So a search
+  for `Æ 1950` allows differences, though one for `A 1950` doesn't.
 - A date or a plot is no part of an exact name. If a query has several readings, a name is exact if
   it's so in a reading that finds that person.
 - A search with punycode is also read as it was sent, so that rules 2 and 8 hold for a name or a

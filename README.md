@@ -32,6 +32,9 @@ Ask it with any WHOIS client (whose usual port is 43), or from bash:
 Case, accents and apostrophes don't matter. A query that can be read in several ways, as
 `Smith 1980` can if there's a plot 1980, finds everyone whom any reading finds.
 
+Æ, Œ and Ĳ are initials of the words that begin with them, whether they're written as one letter or
+as AE, OE and IJ. So are A, O and I.
+
 One match gets the person's record, and several get a list of up to 50, with exact names first. A
 record has up to 200 of the person's deeds, and a row in a list has up to 5. A list that's cut short
 says so, and gives the total.

@@ -133,13 +133,13 @@ fn grave_keys(person: Person) -> List<Text> {
 
 fn deed_keys(person: Person) -> List<Text> { person.deeds.map(number => spelling.plot_key(number)) }
 
-// A person is found by each word of their name, its initial, and the year of each of their dates.
+// A person is found by each word of their name, its initials, and the year of each of their dates.
 fn search_terms(person: Person) -> List<Text> {
   claim every term: Text { result.has(term) == has_term(person, term) }
 
   words = spelling.words(person.name)
   words
-    + words.filter_map(word => spelling.initial(word))
+    + words.flat_map(word => spelling.initials(word))
     + own_dates(person).filter_map(date => date.map(known => "{known.year_number()}"))
 }
 
@@ -433,7 +433,7 @@ spec fn holds_deed_to(person: Person, key: Text) -> Bool {
 spec fn has_term(person: Person, term: Text) -> Bool {
   words = spelling.words(person.name)
   words.has(term)
-    or (any word in words { spelling.initial(word) == term })
+    or (any word in words { spelling.initials(word).has(term) })
     or is_year_of(person.born, term)
     or is_year_of(person.died, term)
     or is_year_of(person.interment?.date, term)

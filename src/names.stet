@@ -33,7 +33,9 @@ pub fn Names.new() -> Names { Names {} }
 // Adds the next person, who has these words in their name.
 pub fn Names.add(edit self, name: [Text]) {
   words = spelling.of_letters(name)
-  @by_lone_initial.add(words.filter(word => spelling.is_one_letter(word)))
+  @by_lone_initial.add(
+    words.filter(word => spelling.is_one_letter(word) or spelling.is_ligature(word))
+  )
   @spaced.push(with_spaces(words))
 }
 
@@ -69,13 +71,15 @@ pub fn Names.count(self, words: [Text], by_term: Index, take start: Tally) -> Ta
     next.allow(by_term.with_key(word), recent[0], 0)
     if not is_in_middle { @allow_other_spellings(edit next, recent[0], word, by_term) }
 
-    if not is_last and spelling.initial(word) is some(initial) {
-      next.allow(@by_lone_initial.with_key(initial), recent[0], 1)
+    if not is_last {
+      for initial in spelling.initials(word) {
+        next.allow(@by_lone_initial.with_key(initial), recent[0], 1)
+      }
     }
 
     // With the word or two before it, this may be one word of the record.
     for back in 1..recent.size {
-      next.allow(by_term.with_key(words[at - back..=at].join("")), recent[back], 1)
+      next.allow(@with_word(words[at - back..=at].join(""), by_term), recent[back], 1)
     }
 
     recent.insert(0, next)
@@ -83,6 +87,11 @@ pub fn Names.count(self, words: [Text], by_term: Index, take start: Tally) -> Ta
   }
 
   recent.remove(0)
+}
+
+// Takes a word of two or more letters, and leaves out those for whom it's only an initial.
+fn Names.with_word(self, word: Str, by_term: Index) -> [Size] {
+  if spelling.is_ligature(word) { @by_lone_initial.with_key(word) } else { by_term.with_key(word) }
 }
 
 // Returns true if someone has a word that this one makes with its neighbors.

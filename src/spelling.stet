@@ -40,9 +40,15 @@ fn is_apostrophe(char: Char) -> Bool {
 }
 
 // Takes a word from `words`. A number has no initial.
-pub fn initial(word: Str) -> Text? {
-  if is_number(word) { none } else { copy unicode.first_graphemes(word, 1) }
+pub fn initials(word: Str) -> List<Text> {
+  if is_number(word) { return [] }
+  letter = unicode.first_graphemes(word, 1)
+  pair = unicode.first_graphemes(word, 2)
+  if is_ligature(pair) { [letter, pair] } else { [letter] }
 }
+
+// These are Æ, Œ and Ĳ, as `words` writes them.
+pub fn is_ligature(word: Str) -> Bool { word is "ae" | "oe" | "ij" }
 
 // A letter is what a reader sees as one, with any marks that it has.
 pub fn letters(word: Str) -> List<Str> { unicode.graphemes(word).list() }
@@ -64,7 +70,8 @@ expect words("Jose\u{301} Łukasz Strauß Bjørn") == ["jose", "lukasz", "straus
 expect words("Иванов 王伟 प्रिया") == ["иванов", "王伟", "प्रिया"]
 expect words("*?\u{1b}\u{0}").is_empty()
 
-expect initial("john") == "j" and initial("王伟") == "王" and initial("12") is none
+expect initials("john") == ["j"] and initials("王伟") == ["王"] and initials("12").is_empty()
+expect initials("aegir") == ["a", "ae"]
 
 expect plot_key(each("A-12", "a12", " A / 12 ", "Ａ１２")) == "a-12"
 expect plot_key("1-12") != plot_key(each("11-2", "12-1", "1-012"))
