@@ -954,6 +954,19 @@ test "an empty query gets help, and one that isn't UTF-8 gets an error" with sce
   })
 }
 
+test "any white space may surround a call for help" with scenarios {
+  with_hard_cases(() => {
+    help = ask("help")
+    for code in 0..0x10000 {
+      space = Char.of(u32(code)) else continue
+      if not space.is_space() { continue }
+      for query in ["{space}help", "help{space}", "{space}?", "?{space}", "{space}"] {
+        expect ask(query) == help and ask(idn_client.as_sent(query)) == help
+      }
+    }
+  })
+}
+
 test "an overlong line is cut off, even if it never ends" with scenarios {
   with_server(() => {
     expect ask("B-7".pad_end(512)) == ask("B-7")
