@@ -41,7 +41,7 @@ pub fn answer(cemetery: Directory, line: [u8]) -> Text {
   claim if line.utf8() is some(query) { result == expected_answer(cemetery, query) }
 
   query = line.utf8() else return refusal("the query isn't UTF-8. Try it without accents")
-  framed(cemetery, body(cemetery, query.trim()))
+  framed(cemetery, body(cemetery, unicode.trim(query)))
 }
 
 // Returns the same answer, or none if that would take looking for near matches.
@@ -49,7 +49,7 @@ pub fn answer_without_near(cemetery: Directory, line: [u8]) -> Text? {
   claim if result is some(text) { text == answer(cemetery, line) }
 
   query = line.utf8() else return answer(cemetery, line)
-  framed(cemetery, try body_without_near(cemetery, query.trim()))
+  framed(cemetery, try body_without_near(cemetery, unicode.trim(query)))
 }
 
 fn framed(cemetery: Directory, text: Str) -> Text {
@@ -61,7 +61,7 @@ pub fn is_broad_search(cemetery: Directory, line: [u8]) -> Bool {
   query = line.utf8() else return false
 
   // Just finding the readings of a long query can be slow, and punycode can pack in four lines.
-  if punycode.decode_pieces(query.trim()).size > max_quick_size { return true }
+  if punycode.decode_pieces(unicode.trim(query)).size > max_quick_size { return true }
   meant = as_meant(cemetery, query)
   cemetery.plot(meant) is none
     and not search.asks_for_near(meant)
@@ -219,7 +219,7 @@ fn as_meant(cemetery: Directory, query: Str) -> Text {
     return copy query
   }
 
-  copy decoded.trim()
+  copy unicode.trim(decoded)
 }
 
 fn describe_person(cemetery: Directory, person: Person) -> Text {
@@ -373,7 +373,7 @@ fn field(name: Str, value: Str) -> Text { "{"{name}:".pad_end(value_column)}{val
 // the layout of each person and plot to the code.
 
 spec fn expected_answer(cemetery: Directory, query: Str) -> [u8] {
-  text = "% {cemetery.cemetery}\n\n".bytes + expected_body(cemetery, query.trim())
+  text = "% {cemetery.cemetery}\n\n".bytes + expected_body(cemetery, unicode.trim(query))
   text.replace("\n", "\r\n")
 }
 

@@ -378,7 +378,7 @@ test "any name and any plot number can be asked for as they're written" (
       expect answer(cemetery, idn_client.as_sent(query)) == answer(cemetery, query)
     }
 
-    if query.trim().equals_no_case_ascii("help") { continue }
+    if unicode.trim(query).equals_no_case_ascii("help") { continue }
     text = answer(cemetery, query)
 
     // Such a search gets a table, whose row has the same dates and plot.
