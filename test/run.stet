@@ -22,10 +22,15 @@ pub fn cemetery_of(count: Size) -> Text {
 }
 
 // Reads all that the server sends before it closes the connection.
-fn expect_reply(client: net.Conn, expected: Str) {
+fn read_reply(client: net.Conn) -> Text {
   var bytes = List<u8>()
   while client.next() is some(piece) { bytes.extend(piece) }
-  if not bytes.contains(expected) { panic("expected {expected}, but got {bytes.utf8_lossy()}") }
+  bytes.utf8_lossy()
+}
+
+fn expect_reply(client: net.Conn, expected: Str) {
+  reply = read_reply(client)
+  if not reply.contains(expected) { panic("expected {expected}, but got {reply}") }
 }
 
 // Returns how long the answer took.
@@ -45,6 +50,18 @@ fn expect_prompt_answer(port: net.Port, query: Str = "A-7", expected: Str = "Bur
 fn connect_many(port: net.Port, count: Size) -> List<net.Conn> {
   var clients = List<net.Conn>()
   for _ in 0..count { clients.push(net.connect("127.0.0.1", port)) }
+  clients
+}
+
+// Each client sends its query as soon as it has connected.
+fn send_many(port: net.Port, query: Str, count: Size) -> List<net.Conn> {
+  var clients = List<net.Conn>()
+  for _ in 0..count {
+    client = net.connect("127.0.0.1", port)
+    client.add("{query}\r\n")
+    clients.push(client)
+  }
+
   clients
 }
 
@@ -118,6 +135,70 @@ pub fn check_near_floods(port: net.Port, count: Size, flood_size: Size) {
     if broad > alone * 3 + 300ms { panic("a broad match took {broad}, against {alone}") }
     for client in flood { expect_reply(client, expected) }
   }
+}
+
+// What a client does once it has sent its query.
+type Manner = hangs_up | resets | keeps_sending | half_closes | waits
+
+const busy = "% Error: the server is busy. Try again later.\r\n"
+
+fn expect_prompt_answers(port: net.Port) {
+  expect_prompt_answer(port)
+  expect_prompt_answer(port, "help", "Send one line")
+  expect_prompt_answer(port, "smith 1907-03 A-7")
+}
+
+// Searches that wait in line keep no slot from a visitor, and lose theirs only when none is free.
+fn check_floods_that_take_every_slot(port: net.Port) {
+  slot_count = 160  // That's what 256 files allow.
+  everyone = "it shows 50 of {people_count} people"
+  floods: List<(Text, Text)> = [
+    ("john smith", everyone),
+    ("Jon Smiht", everyone),
+    ("john{" 1950".repeat(100)} ?", "it shows 50 of {people_count / 100} people"),
+  ]
+
+  with_server(cemetery_of(people_count), port, max_files: 256, () => {
+    for (query, expected) in floods {
+      for client in send_many(port, query, slot_count) { expect_reply(client, expected) }
+
+      for manner in Manner.all {
+        flood = send_many(port, query, slot_count * 3)
+        replies = visit_behind(port, flood, manner)
+        answered = replies.count(reply => reply.contains(expected))
+        refused = replies.count(reply => reply == busy)
+
+        // At most one is refused for each client beyond the slots, including the visitor's three.
+        if answered + refused != replies.size or refused > slot_count * 2 + 3 {
+          panic("of {replies.size} clients, {answered} were answered and {refused} refused")
+        }
+
+        // This has its turn after what's left of the flood, and then every slot comes free.
+        _ = ask(port, query, expected)
+        _ = tasks.sleep(200ms)
+      }
+    }
+  })
+}
+
+// Returns the replies to the flood, if its clients read them.
+fn visit_behind(port: net.Port, take flood: List<net.Conn>, manner: Manner) -> List<Text> {
+  for client in flood {
+    match manner {
+      :waits | :keeps_sending => {}
+      :half_closes => Net.shutdown(client)
+      :hangs_up => Net.close(client)
+      :resets => net.reset(client)
+    }
+  }
+
+  if manner is :keeps_sending {
+    tasks.cancel_when(() => expect_prompt_answers(port), () => keep_sending(flood))
+  } else {
+    expect_prompt_answers(port)
+  }
+
+  if manner is :waits | :half_closes { flood.map(client => read_reply(client)) } else { [] }
 }
 
 fn check_slow_clients(port: net.Port) {
@@ -210,6 +291,7 @@ fn main() {
     check_slow_clients(port)
   })
 
+  check_floods_that_take_every_slot(port)
   check_bursts(port)
   check_full_server(port)
   check_endless_senders(port)
