@@ -24,6 +24,7 @@ None.
 12. Adding `places` to a plot changes nothing in any answer but that one line.
 13. If my relative's death is plain, neither a filler nor a booked funeral hides them.
 14. The interment of a deed holder who is treated as living takes no place.
+15. No flood of queries, from clients that wait or that hang up, keeps me from a plot's answer.
 
 ## Other rules
 - Only a person's own entry records their death. Great age doesn't count, and nor does sharing a
@@ -81,4 +82,9 @@ None.
   busy. Any query of over 200 bytes, once its punycode is decoded, waits in that line too.
 - Looking for near matches waits in a line of its own, in the same way, so a search that matches
   never waits in it unless it ends in `?`. A broad search that finds nobody waits in both.
+- When a new client finds every slot taken, a search that's waiting in either line is told that the
+  server is busy, and gives up its slot. It's the newest of the address that has the most waiting.
+  One whose turn has begun is left to finish it.
+- A client that hangs up keeps its place in line, since it looks just like one that has only closed
+  its sending side, and that one still gets its answer.
 - Queries aren't logged.

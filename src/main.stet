@@ -5,17 +5,18 @@
 import cli
 import io
 import net
-import tasks
+import serving
 import time
 import server/config
 import server/listener
 import ./directory { Directory }
+import ./lobby
 import ./privacy
 import ./records
 import ./talk
 
 // Visitors are answered from what `load` returned, and from nothing else.
-claim before talk.handle_connection(_, cemetery) {
+claim before talk.handle_connection(_, cemetery, _) {
   any load(_) returned loaded { identical(cemetery, loaded) }
 }
 
@@ -63,13 +64,21 @@ fn load(file: cli.File) -> Directory {
 fn main() {
   Options { listen: address, records: file } = cli.read<Options>("plot-whois")
   cemetery = load(file)
-  has_listened = listener.serve(
-    address.host,
-    address.port,
+
+  _serving = serving.begin()
+  socket = net.listen(address.host, address.port)
+  port = net.LocalPort.of_conn(socket) else panic("a listening socket has a port")
+  Console.line("listening on {address.line_with_port(port)}")
+
+  slot_count = talk.options.effective_max_connections()
+  listener.serve_on(
+    socket,
     talk.options,
-    port => Console.line("listening on {address.line_with_port(port)}"),
-    connection => talk.handle_connection(edit connection, cemetery),
+    () => talk.accept(socket, slot_count),
+    connection => {
+      client = lobby.Client { socket: connection.socket, address: connection.source() }
+      talk.handle_connection(edit connection, cemetery, client)
+    },
     talk.send_goodbye,
   )
-  if not has_listened { tasks.quit(1) }
 }

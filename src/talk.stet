@@ -2,12 +2,12 @@
 import cores
 import net
 import server/listener
-import server/slots
 import ./directory { Directory }
+import ./lobby { Client }
 import ./reply
 
 const max_line_size = 512  // in bytes, which is ample for the longest name that a file may have
-const max_wait_for_turn = 30s
+const busy = "the server is busy. Try again later"
 
 pub const options: listener.Options = listener.Options {
   idle_timeout: 10s,          // to begin the line
@@ -28,9 +28,26 @@ pub const options: listener.Options = listener.Options {
   // The listener's line for new clients moves by one a millisecond while those ahead send nothing
   // useful, so a burst of slow ones would hold up everyone.
   queues_new_callers: false,
+
+  // When a flood backs up new clients, the listener would refuse them whatever they came to ask.
+  accept_queue_timeout: forever,
 }
 
-pub fn handle_connection(edit connection: listener.Connection, cemetery: Directory) {
+// Gives the listener its next client, once no search that's waiting in line is in that one's way.
+pub fn accept(socket: net.Conn, slot_count: Int) -> Net.accept {
+  outcome = Net.accept(socket)
+  if outcome is :ok(newcomer) {
+    lobby.make_room_for(newcomer, slot_count, reply.refusal(busy))
+  }
+
+  outcome
+}
+
+pub fn handle_connection(
+  edit connection: listener.Connection,
+  cemetery: Directory,
+  client: Client,
+) {
   // One line is read, and its answer is sent once.
   claim listener.Connection.read_line.calls.size <= 1
   claim listener.Connection.send.calls.size <= 1
@@ -45,21 +62,26 @@ pub fn handle_connection(edit connection: listener.Connection, cemetery: Directo
 
   connection.mark_idle()  // A shutdown doesn't wait for a client that hasn't asked anything.
   line = connection.read_line(max_line_size)
-  answer = answer_in_turn(cemetery, line) else fail listener.EndReason.full
+  answer = answer_in_turn(cemetery, line, client) else fail listener.EndReason.full
   connection.send(answer)
 }
 
 // Broad searches and those for near matches wait for a core of their own, so that they hold up no
 // other query, and only a few hold memory at once. Addresses take turns. Returns none if a wait is
 // too long, or is canceled.
-fn answer_in_turn(cemetery: Directory, line: [u8]) -> Text? {
+fn answer_in_turn(cemetery: Directory, line: [u8], client: Client) -> Text? {
   claim if result is some(answer) { answer == reply.answer(cemetery, line) }
   claim if result is none {
     reply.is_broad_search(cemetery, line) or reply.answer_without_near(cemetery, line) is none
   }
 
   plain = if reply.is_broad_search(cemetery, line) {
-    try in_turn("broad searches", cores.count(), () => reply.answer_without_near(cemetery, line))
+    try in_turn(
+      client,
+      "broad searches",
+      cores.count(),
+      () => reply.answer_without_near(cemetery, line),
+    )
   } else {
     reply.answer_without_near(cemetery, line)
   }
@@ -67,17 +89,22 @@ fn answer_in_turn(cemetery: Directory, line: [u8]) -> Text? {
   prove if plain is some(answer) { answer == reply.answer(cemetery, line) }
 
   // Near matches have their own line, and leave a core free, so that a match doesn't wait for them.
-  plain else in_turn("near matches", max(cores.count() - 1, 1), () => reply.answer(cemetery, line))
+  plain else in_turn(
+    client,
+    "near matches",
+    max(cores.count() - 1, 1),
+    () => reply.answer(cemetery, line),
+  )
 }
 
-fn in_turn<R: Copy + Owned>(queue: Str, at_once: Int, work: pure fn() -> R) -> R? {
-  try slots.run_when_free(queue, () => at_once, max_wait_for_turn, () => cores.compute(work))
+fn in_turn<R: Copy + Owned>(client: Client, queue: Str, at_once: Int, work: pure fn() -> R) -> R? {
+  try lobby.in_turn(client, queue, at_once, () => cores.compute(work))
 }
 
 // The listener calls this whenever a connection ends, unless handle_connection returned normally.
 pub fn send_goodbye(socket: net.Conn, reason: listener.EndReason) {
   explanation = match reason {
-    :full => "the server is busy. Try again later"
+    :full => busy
     :idle => "the query took too long to arrive"
     :too_long => "the query is longer than {max_line_size} bytes"
     :draining | :stopped(_) | :closed | :aborted => return
