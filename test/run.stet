@@ -149,16 +149,16 @@ fn expect_prompt_answers(port: net.Port) {
 }
 
 // Searches that wait in line keep no slot from a visitor, and lose theirs only when none is free.
-fn check_floods_that_take_every_slot(port: net.Port) {
+pub fn check_floods_that_take_every_slot(port: net.Port, count: Size) {
   slot_count = 160  // That's what 256 files allow.
-  everyone = "it shows 50 of {people_count} people"
+  everyone = "it shows 50 of {count} people"
   floods: List<(Text, Text)> = [
     ("john smith", everyone),
     ("Jon Smiht", everyone),
-    ("john{" 1950".repeat(100)} ?", "it shows 50 of {people_count / 100} people"),
+    ("john{" 1950".repeat(100)} ?", "it shows 50 of {count / 100} people"),
   ]
 
-  with_server(cemetery_of(people_count), port, max_files: 256, () => {
+  with_server(cemetery_of(count), port, max_files: 256, () => {
     for (query, expected) in floods {
       for client in send_many(port, query, slot_count) { expect_reply(client, expected) }
 
@@ -291,7 +291,7 @@ fn main() {
     check_slow_clients(port)
   })
 
-  check_floods_that_take_every_slot(port)
+  check_floods_that_take_every_slot(port, 20_000)
   check_bursts(port)
   check_full_server(port)
   check_endless_senders(port)
