@@ -22,7 +22,7 @@ pub fn cemetery_of(count: Size) -> Text {
 }
 
 // Reads all that the server sends before it closes the connection.
-fn read_reply(client: net.Conn) -> Text {
+pub fn read_reply(client: net.Conn) -> Text {
   var bytes = List<u8>()
   while client.next() is some(piece) { bytes.extend(piece) }
   bytes.utf8_lossy()
@@ -34,7 +34,7 @@ fn expect_reply(client: net.Conn, expected: Str) {
 }
 
 // Returns how long the answer took.
-fn ask(port: net.Port, query: Str, expected: Str) -> Duration {
+pub fn ask(port: net.Port, query: Str, expected: Str) -> Duration {
   started = Clock.monotonic()
   client = net.connect("127.0.0.1", port)
   client.add("{query}\r\n")
@@ -47,7 +47,7 @@ fn expect_prompt_answer(port: net.Port, query: Str = "A-7", expected: Str = "Bur
   if elapsed > 500ms { panic("other clients held up an answer for {elapsed}") }
 }
 
-fn connect_many(port: net.Port, count: Size) -> List<net.Conn> {
+pub fn connect_many(port: net.Port, count: Size) -> List<net.Conn> {
   var clients = List<net.Conn>()
   for _ in 0..count { clients.push(net.connect("127.0.0.1", port)) }
   clients

@@ -1,0 +1,42 @@
+// Times a plot behind floods of queries that are short, but slow to make sense of. It needs a quiet
+// machine. Run it as slow/million.stet is run.
+import net
+import settings
+import /test/run
+
+// It has plots numbered 1, 1 1 and so on, so that a search that ends in ones has many readings.
+fn cemetery() -> Text {
+  numbers = List.filled_by(150_000, at => "A-{at}") + List.filled_by(59, at => "1{" 1".repeat(at)}")
+  plots = numbers.map(number => "\{\"number\": \"{number}\"}")
+  people = List.filled_by(300_000, at => {
+    interment = "\{\"plot\": \"A-{at / 2}\"}"
+    "\{\"name\": \"John Smith\", \"died\": \"{1850 + at % 170}\", \"interment\": {interment}}"
+  })
+
+  "\{\"cemetery\": \"Large\", \"plots\": [{plots.join(",")}], \"people\": [{people.join(",")}]}"
+}
+
+// Returns the middle one of five tries.
+fn wait_behind(port: net.Port, query: Str) -> Duration {
+  var waits = List<Duration>()
+  for _ in 0..5 {
+    flood = run.connect_many(port, 400)
+    for client in flood { client.add("{query}\r\n") }
+    waits.push(run.ask(port, "A-7", "Plot:        A-7"))
+    for client in flood { _ = run.read_reply(client) }
+  }
+
+  waits.sorted()[2]
+}
+
+fn main() {
+  port = settings.port("PORT") else panic("PORT isn't set")
+  run.with_server(cemetery(), port, () => {
+    usual = wait_behind(port, "smith 1900")
+    for query in ["\u{fdfa}".repeat(66), "xn--976c{"a".repeat(65)}", "smith{" 1".repeat(95)}"] {
+      wait = wait_behind(port, query)
+      Console.print("behind {query.first_bytes(9)}, a plot took {wait}, against {usual}")
+      if wait > usual * 5 / 4 { panic("that held up the plot") }
+    }
+  })
+}
