@@ -2,6 +2,7 @@
 // The names, years and plots are few, so that people often share them.
 import json
 import random
+import runtime
 import ./idn_client
 
 type Word = ann | amy | lee | li
@@ -497,4 +498,75 @@ test "a query is broad by its length, or by the work of all of its readings" {
   smaller = directory_of(List.filled(3000, entry))
   expect not is_broad_search(smaller, "lee 1901-06")
   expect is_broad_search(smaller, "lee 1901-06 1901-07")
+}
+
+// Returns a cemetery with these plots, and this many people of one name in the first.
+fn crowd_of(count: Size, name: Label, numbers: [Text]) -> Directory {
+  plots = numbers.map(number => Plot {
+    number: Label.of(number) else panic("that's a label"),
+    location: none,
+  })
+
+  interment = records.Interment { plot: plots[0].number, date: none }
+  people = List.filled(count, Person { name, born: none, died: none, dead: none, interment })
+  all = Records { cemetery: "Elm Hill", plots, people }
+  Directory.new(privacy.publish(all, time.Date { year: 2027, month: 1, day: 6 }))
+}
+
+fn steps_so_far() -> Int {
+  runtime.read(:test_steps) else panic("a test counts its steps")
+}
+
+// Returns the work that's done for a query outside the waiting lines, while other visitors wait.
+fn steps_outside_lines(cemetery: Directory, query: Str) -> Int {
+  before = steps_so_far()
+  if not is_broad_search(cemetery, query) { expect answer_without_near(cemetery, query) != "" }
+
+  steps_so_far() - before
+}
+
+fn check_repeats(pieces: [Text]) {
+  cemetery = crowd_of(1700, "John Smith", List.filled_by(59, at => "1{" 1".repeat(at)}"))
+  usual = steps_outside_lines(cemetery, "John Smith")
+  for piece in pieces {
+    for size in [20, 40, 60, 100, 194] {
+      text = "Lee {piece.repeat(size).first_bytes(size)}"
+      for query in [text, "{text}?", idn_client.as_sent(text), "{text} xn--1-"] {
+        if query.size <= 512 { expect steps_outside_lines(cemetery, query) <= usual * 2 }
+      }
+    }
+  }
+}
+
+test "making sense of a query holds others up for about as long as a narrow search, at most" {
+  check_repeats([
+    "\u{fdfa}",
+    "\u{fdfa} ",
+    "\u{3316}",
+    "½",
+    " 1",
+    " 2",
+    "a1",
+    " é",
+    " -",
+    "a,",
+    "한",
+  ])
+}
+
+test "so it does whatever the query repeats" (piece: Text) {
+  check_repeats([copy piece.first_bytes(8)])
+}
+
+test "neither a plot nor the instructions wait in line, even if they'd be broad as a search" {
+  numbers: List<Text> = [
+    "Help 1",
+    "1{" 1".repeat(99)}",
+    "{"\u{fdfa}".repeat(66)}1",
+    "½".repeat(100),
+  ]
+  cemetery = crowd_of(5001, "Help 1", numbers)
+  for query in numbers + ["help", "xn--help-", "{"\u{3000}".repeat(160)}help"] {
+    expect not is_broad_search(cemetery, query) and answer_without_near(cemetery, query) is not none
+  }
 }
