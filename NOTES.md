@@ -79,7 +79,9 @@ None.
 - A search is broad if it has to look at over 5,000 people. Each way of reading it looks at those
   who have its rarest word, year or plot, once for each of its months and days. A broad search waits
   in line with others, and addresses take turns. After 30 seconds, it's told that the server is
-  busy. Any query of over 200 bytes, once its punycode is decoded, waits in that line too.
+  busy. Any query of over 200 bytes, once its punycode is decoded, waits in that line too. So does
+  one whose ligatures unfold it to more than that, and to more than any plot's number. So does a
+  search of over 32 words, or one in punycode that has over 300 bytes as sent and decoded together.
 - Looking for near matches waits in a line of its own, in the same way, so a search that matches
   never waits in it unless it ends in `?`. A broad search that finds nobody waits in both.
 - When a new client finds every slot taken, a search that's waiting in either line is told that the

@@ -19,7 +19,8 @@ const max_in_plot = 200
 // An item in an index is a position in `people`.
 pub type Directory {
   pub readonly cemetery: Label,
-  plots: Map<Text, Plot>,  // by plot key
+  pub readonly longest_plot_size: Size,  // of any plot's number, by `spelling.unfolded_size`
+  plots: Map<Text, Plot>,                // by plot key
   people: List<Person>,
   by_grave: Index,
   by_deed: Index,
@@ -90,6 +91,7 @@ pub fn Directory.new(public: PublicRecords) -> Directory {
   plots = Map.of(public.plots, plot => (spelling.plot_key(plot.number), plot))
   Directory {
     cemetery: public.cemetery,
+    longest_plot_size: public.plots.map(plot => spelling.unfolded_size(plot.number)).max() else 0,
     plots,
     people,
     by_grave,

@@ -15,6 +15,10 @@ const value_column = 13
 // In bytes. That's enough for any name or plot's number in a file.
 const max_quick_size = 200
 
+// These are ample for a real name with its dates and plot.
+const max_quick_words = 32
+const max_quick_size_of_both = 300  // a search in punycode, and what it decodes to
+
 // The most deeds that a person's record lists, and their row among candidates.
 const max_deeds_in_record = 200
 const max_deeds_in_row = 5
@@ -58,14 +62,25 @@ fn framed(cemetery: Directory, text: Str) -> Text {
 
 // Returns true if `answer_without_near` may take more than about half a millisecond.
 pub fn is_broad_search(cemetery: Directory, line: [u8]) -> Bool {
-  query = line.utf8() else return false
+  query = unicode.trim(line.utf8() else return false)
 
-  // Just finding the readings of a long query can be slow, and punycode can pack in four lines.
-  if punycode.decode_pieces(unicode.trim(query)).size > max_quick_size { return true }
+  // Just finding the words of a long query can be slow. Punycode can pack in four lines, and one
+  // ligature can unfold to four words.
+  decoded = punycode.decode_pieces(query)
+  if decoded.size > max_quick_size
+      or spelling.unfolded_size(decoded) > max(max_quick_size, cemetery.longest_plot_size) {
+    return true
+  }
+
   meant = as_meant(cemetery, query)
-  cemetery.plot(meant) is none
-    and not search.asks_for_near(meant)
-    and cemetery.search_cost(cemetery.readings(query)) > 5000
+  if asks_for_help(meant) or search.asks_for_near(meant) or cemetery.plot(meant) is not none {
+    return false
+  }
+
+  // Punycode is also read as it was sent. Each word could begin a plot's number, and add a reading.
+  (decoded != query and query.size + decoded.size > max_quick_size_of_both)
+    or spelling.words(decoded).size > max_quick_words
+    or cemetery.search_cost(cemetery.readings(query)) > 5000
 }
 
 // Removing someone who is treated as living from the file changes no byte of the answer to any
@@ -200,7 +215,7 @@ fn body_without_near(cemetery: Directory, query: Str) -> Text? {
   }
 
   meant = as_meant(cemetery, query)
-  if meant is "" | "?" or meant.equals_no_case_ascii("help") { return help }
+  if asks_for_help(meant) { return help }
   if cemetery.plot(meant) is some(plot) { return describe_plot(cemetery, plot) }
   if search.asks_for_near(meant) { return none }
 
@@ -211,6 +226,8 @@ fn body_without_near(cemetery: Directory, query: Str) -> Text? {
     else => list_candidates(found)
   }
 }
+
+fn asks_for_help(query: Str) -> Bool { query is "" | "?" or query.equals_no_case_ascii("help") }
 
 // Decodes a query's punycode, unless it's the file's own way of writing a plot's number or a name.
 fn as_meant(cemetery: Directory, query: Str) -> Text {

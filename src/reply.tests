@@ -479,6 +479,8 @@ test "a query is broad by its length, or by the work of all of its readings" {
     "xn--lee-",
     "xn--976c{"a".repeat(66)}",
     "x".repeat(201),
+    "\u{fdfa}".repeat(7),
+    "x ".repeat(33),
   ] {
     expect is_broad_search(cemetery, query)
   }
@@ -491,6 +493,8 @@ test "a query is broad by its length, or by the work of all of its readings" {
     "lee 1902-06",
     "lee?",
     "x".repeat(200).pad_end(512),
+    "\u{fdfa}".repeat(6),
+    "x ".repeat(32),
   ] {
     expect not is_broad_search(cemetery, query)
   }
@@ -551,6 +555,10 @@ test "making sense of a query holds others up for about as long as a narrow sear
     " -",
     "a,",
     "한",
+    "a aaaaa",
+    "3\u{fffd} \u{12}\u{12}",
+    "xn--.",
+    "xn--1- ",
   ])
 }
 

@@ -5,8 +5,7 @@ import unicode
 // Returns the words of a text, without case or accents. An apostrophe is dropped, and any other
 // punctuation ends a word. So does a change between letters and digits.
 pub fn words(text: Str) -> List<Text> {
-  // Folding turns ½ into 1/2, so the numbers that were written are set apart before it too.
-  folded = text_search.fold(unicode.fold_simple(unicode.nfkc(set_numbers_apart(text))))
+  folded = if text.bytes.is_ascii() { text.lower_ascii() } else { fold(text) }
   var spaced = ""
   for char in set_numbers_apart(folded).chars {
     is_in_word = unicode.is_printable(char) and not unicode.is_punctuation_or_symbol(char)
@@ -16,13 +15,22 @@ pub fn words(text: Str) -> List<Text> {
   spaced.words().map(word => copy word)
 }
 
+// Folding turns ½ into 1/2, so the numbers that were written are set apart before it too.
+fn fold(text: Str) -> Text {
+  text_search.fold(unicode.fold_simple(unicode.nfkc(set_numbers_apart(text))))
+}
+
+// Returns about how many bytes `words` has to go through, once ligatures are written out.
+pub fn unfolded_size(text: Str) -> Size { unicode.nfkc(text).size }
+
 // Drops apostrophes and what can't be seen, and puts spaces around each run of digits.
 fn set_numbers_apart(text: Str) -> Text {
   var spaced = "", was_digit = false
   for char in text.chars {
     if is_apostrophe(char) or unicode.is_default_ignorable(char) { continue }
-    if unicode.is_digit(char) != was_digit { spaced.push(' ') }
-    was_digit = unicode.is_digit(char)
+    is_digit = unicode.is_digit(char)
+    if is_digit != was_digit { spaced.push(' ') }
+    was_digit = is_digit
     spaced.push_char(char)
   }
 

@@ -28,3 +28,11 @@ test "no letter's case matters" {
     }
   }
 }
+
+test "ASCII has the same words by itself as it has beside other text" {
+  for code in 0..128 {
+    char = Char(u8(code))
+    text = "{char}A{char}b1{char}2{char}c{char}3"
+    expect words(text) == words("{text}\u{a0}")
+  }
+}
