@@ -433,6 +433,7 @@ spec fn holds_deed_to(person: Person, key: Text) -> Bool {
 }
 
 spec fn has_term(person: Person, term: Text) -> Bool {
+  opaque
   words = spelling.words(person.name)
   words.has(term)
     or (any word in words { spelling.initials(word).has(term) })

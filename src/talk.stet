@@ -68,7 +68,7 @@ pub fn handle_connection(
 
 // Broad searches and those for near matches wait for a core of their own, so that they hold up no
 // other query, and only a few hold memory at once. Addresses take turns. Returns none if a wait is
-// too long, or is canceled.
+// too long or is canceled, or if the client has to give up its slot.
 fn answer_in_turn(cemetery: Directory, line: [u8], client: Client) -> Text? {
   claim if result is some(answer) { answer == reply.answer(cemetery, line) }
   claim if result is none {
@@ -98,6 +98,8 @@ fn answer_in_turn(cemetery: Directory, line: [u8], client: Client) -> Text? {
 }
 
 fn in_turn<R: Copy + Owned>(client: Client, queue: Str, at_once: Int, work: pure fn() -> R) -> R? {
+  claim if result is some(done) { identical(done, work()) }
+
   try lobby.in_turn(client, queue, at_once, () => cores.compute(work))
 }
 
