@@ -1,7 +1,9 @@
 # Notes
 
 ## Open questions
-None.
+- **Should Ǆ, Ǉ and Ǌ be initials too?** Like Ĳ, each is one letter that's read as two, so `Ǉ. Horvat`
+  and `Lj. Horvat` don't find Ljubo Horvat, though `L. Horvat` does. The owner has named only Æ, Œ
+  and Ĳ, so only those are.
 
 ## Rules that must always hold
 1. Nobody can learn anything about a living deed holder, not even from a count or a failed search,

@@ -45,6 +45,11 @@ query between spaces or dots that begins with `xn--` is first decoded (RFC 3492)
 A query may have 512 bytes. A client has 10 seconds to begin it and 10 more to finish it, and is
 dropped if it then reads nothing for 10 seconds.
 
+Each client takes a slot, of which 1,024 open files allow 704. Broad searches and those for near
+matches wait in line, for up to 30 seconds. If a new client finds every slot taken, one of those is
+told that the server is busy, to make room. Other queries are answered in the order that they come,
+so each client that floods the server with them can delay a visitor by about half a millisecond.
+
 ## Free places
 If the file gives a plot's `places`, the plot's answer has one more line, after its `Location`, or
 after `Plot` if it has none:
@@ -145,6 +150,9 @@ Given those, these rules are proved:
   their grave's plot and of each plot that they held. Every plot is found by its number. A list may
   still be cut before it reaches them, and a name isn't searched for if it's `help` or a plot's
   number.
+- **Neither a filler nor a booked funeral hides a plain death (13).** Such a person is published,
+  unless their entry has `"dead": false` or a death in the future, or they hold a deed and have a
+  death or burial before their birth where neither date is a filler.
 - **Asking again finds them (8).** If a search is read as someone's name with their own date or
   plot, they're among its matches. If the whole query is also a plot's number, it gets that plot
   instead.
@@ -164,8 +172,8 @@ Given those, these rules are proved:
 - **A cut list says so (4).** An answer has the notice, with the true total, exactly when a list has
   over 50 candidates, or over 200 interments, deed holders or deeds in a record. The count of deeds
   in a candidate's row is only tested.
-- **Free places are never below 0 or above `places` (11).** A plot's answer has the line exactly if
-  the plot has `places`. Each interment there takes one, unless it's that of a deed holder who is
+- **Free places are never below 0 or above `places` (11, 14).** A plot's answer has the line exactly
+  if the plot has `places`. Each interment there takes one, unless it's that of a deed holder who is
   treated as living. So it isn't proved that a place shown as free really is. The server finds
   exactly the plots with more interments than places, counting everyone's. Logging them is only
   tested.
@@ -184,7 +192,7 @@ record would panic, which ends just that connection.
 ## What's only tested
 - Decoding the JSON and its dates, including refusing a file that's cut off.
 - How a name, a query or a plot's number is split into words and initials. Every letter is tried in
-  both cases, and every symbol beside a number.
+  both cases, every symbol beside a number, and every kind of space around a call for help.
 - Which readings a query has, apart from that its plain words are always one.
 - How many differences a person has from a search, which is compared with a plain model. Slips are
   compared with making every one that's possible.
@@ -202,8 +210,13 @@ record would panic, which ends just that connection.
 - Rule 9, and which searches are broad. A plot or a narrow search has to be answered as quickly
   behind 100 queries that match everyone, or that are full of dates, numbers or punycode. The same
   goes for 50 searches for near matches, which mustn't hold up a broad match either. That's
-  tried with 300,000 people, and by slow/million.stet with a million and 100 searches. The rule
-  fails when searches for near matches, from many addresses, take every slot (see REVIEWS.md).
+  tried with 300,000 people, and by slow/million.stet with a million and 100 searches. The work of
+  reading a query outside the lines is counted, for generated texts that are repeated to fill it.
+  slow/short_queries.stet times a plot behind 400 such queries.
+- Rule 15, and who gives up a slot. A plot, the instructions and a narrow search have to come within
+  half a second behind three times as many searches as slots, whose clients wait, half-close, hang
+  up, reset or keep sending. None of those may be refused if they all fit. slow/floods.py keeps up
+  floods of as many as 1,500 clients, from many addresses, among a million people.
 - That the connection closes, and that the log has the positions of doubtful entries and of those to
   correct, and neither a query nor a living person's name.
 
