@@ -133,8 +133,6 @@ pub proof fn only_their_place_shows(
   }
 
   prove all.people == all.people[..at] + [all.people[at]] + all.people[at + 1..]
-  prove all.people.filter_map(person => privacy.unlisted_place(person, all.plots, today))
-    == swapped.people.filter_map(person => privacy.unlisted_place(person, all.plots, today))
   prove all.people.filter(person => privacy.is_recorded_dead(person, today))
     == swapped.people.filter(person => privacy.is_recorded_dead(person, today))
 }

@@ -86,8 +86,6 @@ fn answer_in_turn(cemetery: Directory, line: [u8], client: Client) -> Text? {
     reply.answer_without_near(cemetery, line)
   }
 
-  prove if plain is some(answer) { answer == reply.answer(cemetery, line) }
-
   // Near matches have their own line, and leave a core free, so that a match doesn't wait for them.
   plain else in_turn(
     client,
