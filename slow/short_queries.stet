@@ -16,25 +16,33 @@ fn cemetery() -> Text {
   "\{\"cemetery\": \"Large\", \"plots\": [{plots.join(",")}], \"people\": [{people.join(",")}]}"
 }
 
-// Returns the middle one of five tries.
 fn wait_behind(port: net.Port, query: Str) -> Duration {
-  var waits = List<Duration>()
-  for _ in 0..5 {
-    flood = run.connect_many(port, 400)
-    for client in flood { client.add("{query}\r\n") }
-    waits.push(run.ask(port, "A-7", "Plot:        A-7"))
-    for client in flood { _ = run.read_reply(client) }
+  flood = run.connect_many(port, 400)
+  for client in flood { client.add("{query}\r\n") }
+  wait = run.ask(port, "A-7", "Plot:        A-7")
+  for client in flood { _ = run.read_reply(client) }
+  wait
+}
+
+fn median(waits: [Duration]) -> Duration { waits.sorted()[waits.size / 2] }
+
+// Returns the wait behind this query, and behind an ordinary one. Either can double from one try to
+// the next, so they take many turns.
+fn compare_waits(port: net.Port, query: Str) -> (Duration, Duration) {
+  var waits = List<Duration>(), usual = List<Duration>()
+  for _ in 0..15 {
+    waits.push(wait_behind(port, query))
+    usual.push(wait_behind(port, "smith 1900"))
   }
 
-  waits.sorted()[2]
+  (median(waits), median(usual))
 }
 
 fn main() {
   port = settings.port("PORT") else panic("PORT isn't set")
   run.with_server(cemetery(), port, () => {
-    usual = wait_behind(port, "smith 1900")
     for query in ["\u{fdfa}".repeat(66), "xn--976c{"a".repeat(65)}", "smith{" 1".repeat(95)}"] {
-      wait = wait_behind(port, query)
+      (wait, usual) = compare_waits(port, query)
       Console.print("behind {query.first_bytes(9)}, a plot took {wait}, against {usual}")
       if wait > usual * 5 / 4 { panic("that held up the plot") }
     }

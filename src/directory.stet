@@ -163,6 +163,8 @@ pub fn Directory.plot(self, number: Str) -> read Plot? {
   @plots.get(spelling.plot_key(number))
 }
 
+pub fn Directory.has_plot(self, words: [Text]) -> Bool { @plots.has(spelling.plot_key_of(words)) }
+
 pub fn Directory.buried_in(self, plot: Plot) -> Listing {
   claim result.is_of(@all_buried_at(spelling.plot_key(plot.number)), 200)
 

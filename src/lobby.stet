@@ -19,6 +19,9 @@ pub fn in_turn<R>(client: Client, line: Str, at_once: Int, work: fn() -> R) -> R
     () => try slots.run_when_free(line, () => at_once, max_wait_for_turn, () => {
       if Lobby.is_dismissed(client) { return none }  // Its turn came just too late.
       Lobby.leave_line(client)
+
+      // Even `cores.compute` may do short work on this core, so let other clients go first.
+      _ = tasks.sleep(0s)
       some(work())
     }),
     () => { _ = dismissal.wait_until(() => Lobby.is_dismissed(client)) },

@@ -73,13 +73,13 @@ pub fn is_broad_search(cemetery: Directory, line: [u8]) -> Bool {
   }
 
   meant = as_meant(cemetery, query)
-  if asks_for_help(meant) or search.asks_for_near(meant) or cemetery.plot(meant) is not none {
-    return false
-  }
+  if asks_for_help(meant) or search.asks_for_near(meant) { return false }
+  words = spelling.words(meant)
+  if cemetery.has_plot(words) { return false }
 
   // Punycode is also read as it was sent. Each word could begin a plot's number, and add a reading.
   (decoded != query and query.size + decoded.size > max_quick_size_of_both)
-    or spelling.words(decoded).size > max_quick_words
+    or words.size > max_quick_words
     or cemetery.search_cost(cemetery.readings(query)) > 5000
 }
 

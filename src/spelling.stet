@@ -70,7 +70,9 @@ pub fn of_letters(all: [Text]) -> List<Text> { all.filter(word => is_of_letters(
 pub fn is_number(word: Str) -> Bool { word.bytes.all(byte => byte.is_digit()) }
 
 // Returns a key that's the same for every way of writing one plot's number.
-pub fn plot_key(number: Str) -> Text { words(number).join("-") }
+pub fn plot_key(number: Str) -> Text { plot_key_of(words(number)) }
+
+pub fn plot_key_of(its_words: [Text]) -> Text { its_words.join("-") }
 
 expect words("  SMITH-Jones,Zoë\tA. ") == ["smith", "jones", "zoe", "a"]
 expect words("O'Brien O’Brien") == ["obrien", "obrien"]
