@@ -30,7 +30,8 @@ Ask it with any WHOIS client (whose usual port is 43), or from bash:
 | `help`, `?` or an empty line | Instructions |
 
 Case, accents and apostrophes don't matter. A query that can be read in several ways, as
-`Smith 1980` can if there's a plot 1980, finds everyone whom any reading finds.
+`Smith 1980` can if there's a plot 1980, finds everyone whom any reading finds. But a query that's
+wholly a plot's number always gets that plot, and `help` always gets the instructions.
 
 Æ, Œ and Ĳ are initials of the words that begin with them, whether they're written as one letter or
 as AE, OE and IJ. So are A, O and I.
@@ -107,6 +108,9 @@ Each person has one entry, with an interment, deeds or both. An interment is a b
 place, and not a reservation. Put a former name in `name`, so that it's found too. A text may have
 200 bytes. A date is `"1980"`, `"1980-03"` or `"1980-03-02"`. Leave out one that isn't known.
 
+Only a person's own entry records their death. Great age doesn't count, and nor does sharing a name
+with someone who is buried. "The future" is judged once, by the date in UTC when the server starts.
+
 Texts are shown as they're written. So keep living people out of a plot's `location`, and give joint
 deed holders an entry each.
 
@@ -150,7 +154,7 @@ Given those, these rules are proved:
   their grave's plot and of each plot that they held. Every plot is found by its number. A list may
   still be cut before it reaches them, and a name isn't searched for if it's `help` or a plot's
   number.
-- **Neither a filler nor a booked funeral hides a plain death (13).** Such a person is published,
+- **Neither a filler nor a booked funeral hides a plain death (2).** Such a person is published,
   unless their entry has `"dead": false` or a death in the future, or they hold a deed and have a
   death or burial before their birth where neither date is a filler.
 - **Asking again finds them (8).** If a search is read as someone's name with their own date or
@@ -164,7 +168,7 @@ Given those, these rules are proved:
 - **The server never picks for you (3).** A search gets one person's record only if nobody else
   matches. If several do, it gets their number, and a row for each of the first 50. With `?`, that
   number and those rows take in the near matches too.
-- **A near match is never passed off as a match (10).** A search gets a record only of someone who
+- **A near match is never passed off as a match (9).** A search gets a record only of someone who
   matches it. Near matches are given just when nobody matches or the search ends in `?`, and only in
   a table below the line that says so. It has those who match, in their usual order, and then those
   who were counted as having one, two and three differences, each by year. No entry of the file is
@@ -172,7 +176,7 @@ Given those, these rules are proved:
 - **A cut list says so (4).** An answer has the notice, with the true total, exactly when a list has
   over 50 candidates, or over 200 interments, deed holders or deeds in a record. The count of deeds
   in a candidate's row is only tested.
-- **Free places are never below 0 or above `places` (11, 14).** A plot's answer has the line exactly
+- **Free places are never below 0 or above `places` (1, 10).** A plot's answer has the line exactly
   if the plot has `places`. Each interment there takes one, unless it's that of a deed holder who is
   treated as living. So it isn't proved that a place shown as free really is. The server finds
   exactly the plots with more interments than places, counting everyone's. Logging them is only
@@ -200,20 +204,22 @@ record would panic, which ends just that connection.
 - The layout of one person's record, row or entry, including that it has their own dates and plot,
   and that an answer is plain text. Answers are compared with a plain model, on generated cemeteries
   and on one whose lists are cut.
-- Rule 12, that adding `places` changes nothing but that one line. Answers with and without them
-  are compared on generated cemeteries.
+- That adding `places` changes nothing but that one line (10). Answers with and without them are
+  compared on generated cemeteries.
 - That an answer has at most 128 KB, which is tried with the longest texts and lists of 1,000.
-- All of rule 5, and the errors that are sent when a client is cut off. On real sockets, an answer
+- That slow clients are cut off and hold up nobody (5), and their errors. On real sockets, an answer
   has to come within half a second behind a burst of 3,000 slow clients, when slow clients have
   every slot, even ones that keep sending after their line, and beside 200 that trickle at a
   server with 300,000 people.
-- Rule 9, and which searches are broad. A plot or a narrow search has to be answered as quickly
+- That no query holds up others (5), and which searches are broad.
+  A plot or a narrow search has to be answered as quickly
   behind 100 queries that match everyone, or that are full of dates, numbers or punycode. The same
   goes for 50 searches for near matches, which mustn't hold up a broad match either. That's
   tried with 300,000 people, and by slow/million.stet with a million and 100 searches. The work of
   reading a query outside the lines is counted, for generated texts that are repeated to fill it.
   slow/short_queries.stet times a plot behind 400 such queries.
-- Rule 15, and who gives up a slot. A plot, the instructions and a narrow search have to come within
+- That no flood shuts a visitor out (5), and who gives up a slot.
+  A plot, the instructions and a narrow search have to come within
   half a second behind three times as many searches as slots, whose clients wait, half-close, hang
   up, reset or keep sending. None of those may be refused if they all fit. slow/floods.py keeps up
   floods of as many as 1,500 clients, from many addresses, among a million people.
