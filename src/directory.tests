@@ -1,7 +1,7 @@
 // These tests compare who is near with a plain model of README.md's rules, which looks at one
 // person at a time and tries every kind of difference on every word.
 import random
-import time
+import ./fixtures
 import ./records { Interment, Records }
 
 // Most of these are a difference or two from some others.
@@ -161,7 +161,7 @@ fn Search.as_reading(self) -> Reading {
 
 fn directory_of(entries: [Entry]) -> Directory {
   all = Records { cemetery: "Elm Hill", plots: [], people: entries.map(entry => entry.as_person()) }
-  Directory.new(privacy.publish(all, time.Date { year: 2027, month: 1, day: 6 }))
+  fixtures.published(all)
 }
 
 // Each of the searches is a reading of one query. Returns how many people are near.
@@ -191,7 +191,7 @@ test "those who are near are listed as the model does" (
   _ = check_near(directory_of(entries), entries, [some(first), second].filter_map(asked => asked))
 }
 
-test "so they are if a search repeats its words" {
+test "those who are near a search that repeats its words are listed as the model does" {
   names: List<Words> = [
     [:van, :berg],
     [:vander, :berg],
@@ -207,7 +207,7 @@ test "so they are if a search repeats its words" {
   _ = check_near(directory_of(entries), entries, [asked])
 }
 
-test "so they are if an initial has two letters, which could also be a word or two initials" {
+test "an initial of two letters, which could be a word or two initials, counts as in the model" {
   words: List<Word> = [:i, :j, :ij, :ijs, :berg]
   var names = List<Words>()
   for first in words {
@@ -242,7 +242,7 @@ fn some_words(edit rng: random.Rng) -> Words {
 fn some_year(edit rng: random.Rng) -> Year? { Year.of(1899 + rng.below(12)) }
 
 // In a generated cemetery, few people are near.
-test "so they are in a crowded cemetery" (seed: u8) {
+test "those who are near in a crowded cemetery are listed as the model does" (seed: u8) {
   var rng = random.new(seed), entries = List<Entry>(), near_count = 0
   for _ in 0..100 {
     entries.push(Entry {

@@ -4,6 +4,7 @@ import tasks
 import server/scenarios {
   checkpoint, close, move_clock, run_command, send_sigterm, start, wait, write_bytes,
 }
+import ./fixtures
 import ./idn_client
 import ./reply
 
@@ -441,9 +442,8 @@ test "the log counts hidden interments, even a deed holder's" with scenarios {
 }
 
 test "places change nothing in an answer but their one line" {
-  today = time.Date { year: 2027, month: 1, day: 6 }
-  with_them = Directory.new(privacy.publish(records.parse(file_with_places()), today))
-  without = Directory.new(privacy.publish(records.parse(file_without_places()), today))
+  with_them = fixtures.published(records.parse(file_with_places()))
+  without = fixtures.published(records.parse(file_without_places()))
   for query in ["John Smith 1980", "Müller", "Smith", "Smyth", "help", "B-7"] {
     expect reply.answer(with_them, query) == reply.answer(without, query)
   }
@@ -541,7 +541,8 @@ test "Æ, Œ and Ĳ are initials" with scenarios {
   })
 }
 
-test "so they are however they're written, in the search or in the file" with scenarios {
+test "Æ, Œ and Ĳ are initials however they're written, in the search or in the file"
+    with scenarios {
   forms: List<Text> = each(["Æ", "ǽ", "AE", "Ae"], ["Œ", "œ", "OE"], ["Ĳ", "ĳ", "IJ"])
   people = forms.flat_map(form => [buried("{form}rn Lee", 1900), buried("{form}. Orr", 1900)])
   with_records(one_plot_with(people), () => {
@@ -871,9 +872,8 @@ test "near matches say nothing of a living holder" {
   })
 
   expect people.size == everyone.people.size - 3
-  today = time.Date { year: 2027, month: 1, day: 6 }
-  with_them = Directory.new(privacy.publish(everyone, today))
-  without = Directory.new(privacy.publish(records.Records { ..everyone, people }, today))
+  with_them = fixtures.published(everyone)
+  without = fixtures.published(records.Records { ..everyone, people })
 
   query = each("Priya Raman", "Priya Raman B-7", "Prija Raman B-7?", "John Smith 1959", "Rex Vale?")
   answer = reply.answer(with_them, query)

@@ -1,11 +1,12 @@
 import json
+import ./fixtures
 
 fn standing_of(fields: Str) -> Standing {
   person = json.decode<Person>(`{"name": "Ann", ` + fields + "}")
-  standing(person, time.Date { year: 2027, month: 1, day: 6 })
+  standing(person, fixtures.today)
 }
 
-// The standing on 2027-01-06 of a deed holder who was born in 1950.
+// The standing today of a deed holder who was born in 1950.
 fn standing_with(fields: Str) -> Standing {
   standing_of(`"born": "1950", "deeds": ["A-1"], ` + fields)
 }
@@ -81,7 +82,7 @@ test "a filler excuses no other date that's out of order" {
   ) == :doubtful
 }
 
-test "a birth in the future hides only a deed holder" {
+test "a burial before a birth in the future hides only a deed holder" {
   entry = `"born": "2950", "interment": {"plot": "A-1", "date": "1990"}`
   expect standing_of(entry) == :dead and standing_of(entry + `, "deeds": ["A-1"]`) == :doubtful
 }

@@ -3,12 +3,13 @@
 import json
 import random
 import runtime
+import ./fixtures
 import ./idn_client
 
 type Word = ann | amy | lee | li
 type PlotNumber = Int where 1 <= it <= 3
 
-// The days that a date could be are from `first` to `last`. The tests' own day is `today`.
+// The days that a date could be are from `first` to `last`. `today` is `fixtures.today`.
 table When   | written: Str | first: Int | last: Int {
   year_1900  | "1900"       | 1900_01_01 | 1900_12_31
   year_1901  | "1901"       | 1901_01_01 | 1901_12_31
@@ -172,7 +173,7 @@ fn directory_of(entries: [Entry], room: Room = no_room_given) -> Directory {
     people: entries.map(entry => entry.as_person()),
   })
 
-  Directory.new(privacy.publish(records.parse(file), time.Date { year: 2027, month: 1, day: 6 }))
+  fixtures.published(records.parse(file))
 }
 
 fn written(date: When?) -> Str { date?.written else "unknown" }
@@ -371,7 +372,7 @@ test "any name and any plot number can be asked for as they're written" (
   })
 
   all = records.parse(file) catch records.Mistake.name_without_word(_) { return }
-  cemetery = Directory.new(privacy.publish(all, time.Date { year: 2027, month: 1, day: 6 }))
+  cemetery = fixtures.published(all)
 
   for query in [name, number] {
     // Once a text is encoded, nothing tells the punycode that it had from the client's.
@@ -432,7 +433,7 @@ test "a candidate is found again by their name and any date or plot in their row
 
   plots = [Plot { number: grave, location: none }, Plot { number: deed, location: none }]
   all = Records { cemetery: "Elm Hill", plots, people: [person] }
-  cemetery = Directory.new(privacy.publish(all, time.Date { year: 9999, month: 12, day: 31 }))
+  cemetery = fixtures.published(all, time.Date { year: 9999, month: 12, day: 31 })
 
   record = answer(cemetery, "Lee")
   for date in [born, died, buried] { expect answer(cemetery, "{name} {date.written}") == record }
@@ -514,7 +515,7 @@ fn crowd_of(count: Size, name: Label, numbers: [Text]) -> Directory {
   interment = records.Interment { plot: plots[0].number, date: none }
   people = List.filled(count, Person { name, born: none, died: none, dead: none, interment })
   all = Records { cemetery: "Elm Hill", plots, people }
-  Directory.new(privacy.publish(all, time.Date { year: 2027, month: 1, day: 6 }))
+  fixtures.published(all)
 }
 
 fn steps_so_far() -> Int {
@@ -562,7 +563,9 @@ test "making sense of a query holds others up for about as long as a narrow sear
   ])
 }
 
-test "so it does whatever the query repeats" (piece: Text) {
+test "no text that a query repeats holds others up for much longer than a narrow search" (
+  piece: Text,
+) {
   check_repeats([copy piece.first_bytes(8)])
 }
 

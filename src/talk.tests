@@ -1,6 +1,6 @@
 import time
 import ./dates { PartialDate }
-import ./privacy
+import ./fixtures
 import ./records { Interment, Label, Person, Plot, Records }
 
 // Padding with zero-width spaces makes a text long in bytes, and leaves its column to be filled.
@@ -33,7 +33,7 @@ test "no answer outgrows a connection's memory, however long the file's lists an
     }),
   }
 
-  cemetery = Directory.new(privacy.publish(all, time.Date { year: 2027, month: 1, day: 6 }))
+  cemetery = fixtures.published(all)
   for query in ["A-0", "Lee", "Lee 0"] {
     answer = reply.answer(cemetery, query)
     expect answer.contains("Lee 0") and answer.size <= options.memory_per_connection
