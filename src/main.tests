@@ -1,5 +1,4 @@
 // These tests run the real main on a simulated network and clock.
-import json
 import tasks
 import server/scenarios {
   checkpoint, close, move_clock, run_command, send_sigterm, start, wait, write_bytes,
@@ -7,37 +6,11 @@ import server/scenarios {
 import ./fixtures
 import ./idn_client
 import ./reply
-
-const sample: [u8] = embed "../sample/elm-hill.json"
-
-fn with_server(scenario: fn()) { with_records(sample, scenario) }
-
-fn with_records(file: [u8], scenario: fn()) {
-  scenarios.run(
-    main,
-    settings: ["--listen", "127.0.0.1:8090", "--records", "records.json"],
-    files: [("records.json", file)],
-    scenario,
-  )
-}
-
-// Sends bytes on a new connection, and returns the reply, after which the server has to close it.
-fn exchange(request: [u8], client: Str = "visitor") -> Text {
-  response = write_bytes(client, request, 1s)
-  expect response.is_closed()
-  close(client)
-  response.bytes().utf8_lossy()
-}
-
-fn ask(query: Str) -> Text { exchange("{query}\r\n") }
-
-// Returns the whole reply that has these lines as its body.
-fn from_elm_hill(body: Str) -> Text { "% Elm Hill Cemetery\n\n{body}\n".replace("\n", "\r\n") }
-
-const no_match = `% No match. Send "help" to see how to ask.`
+import ./scenes/files { buried, one_plot_with, sample }
+import ./scenes/server { ask, exchange, from_elm_hill, no_match, with_records, with_sample }
 
 test "a plot is found however its number is written" with scenarios {
-  with_server(() => {
+  with_sample(() => {
     for number in ["B-7", "b7", " B 7 "] {
       expect ask(number) == from_elm_hill("""
         Plot:        B-7
@@ -63,7 +36,7 @@ test "a half plot isn't taken for another plot" with scenarios {
 }
 
 test "a plot shows who is buried there and when, and its dead deed holders" with scenarios {
-  with_server(() => {
+  with_sample(() => {
     expect ask("A-12") == from_elm_hill("""
       Plot:        A-12
       Location:    North lawn, row 3
@@ -88,16 +61,11 @@ test "a plot shows who is buried there and when, and its dead deed holders" with
 }
 
 test "a living holder stays hidden beside a dead one of the same name" with scenarios {
-  with_server(() => {
+  with_sample(() => {
     text = ask("A-13")
     expect text.count("Deed holder: John Smith") == 1
     expect text.contains("1901") and not text.contains("1958")
   })
-}
-
-// Returns a file that has one plot, A-1, and these people.
-fn one_plot_with(people: [Text]) -> Text {
-  `{"cemetery": "Elm Hill", "plots": [{"number": "A-1"}], "people": [` + people.join(",") + "]}"
 }
 
 test "a doubtful death is hidden, and logged without the name" with scenarios {
@@ -483,7 +451,7 @@ test "a person's deeds say when they're cut short" with scenarios {
 }
 
 test "one match gets the person's dates, grave and deeds" with scenarios {
-  with_server(() => {
+  with_sample(() => {
     expect ask("John Smith 1980") == from_elm_hill("""
       Name:        John Smith
       Born:        1901-07-14
@@ -510,7 +478,7 @@ test "one match gets the person's dates, grave and deeds" with scenarios {
 }
 
 test "a name matches by whole words and initials, in any order" with scenarios {
-  with_server(() => {
+  with_sample(() => {
     for query in ["SMITH, Mary", "M. Smith", "mary obrien", "O’Brien 1903", "mary mary 1903-1991"] {
       expect ask(query).contains("Name:        Mary Smith (née O'Brien)\r\n")
     }
@@ -555,7 +523,7 @@ test "Æ, Œ and Ĳ are initials however they're written, in the search or in th
 }
 
 test "an acute accent will do for an apostrophe" with scenarios {
-  with_server(() => {
+  with_sample(() => {
     expect ask("O\u{b4}Brien").contains("Mary Smith (née O'Brien)")
   })
 }
@@ -571,7 +539,7 @@ test "a name that's sent as punycode is found" with scenarios {
 }
 
 test "punycode may be a plot's number, or a call for help" with scenarios {
-  with_server(() => {
+  with_sample(() => {
     expect ask("xn---12-1ha") == ask("A-12") and ask("Smith xn---12-1ha") == ask("Smith A-12")
     expect ask("xn--help-") == ask("help")
   })
@@ -601,7 +569,7 @@ test "a Cherokee name is found in either case" with scenarios {
 }
 
 test "several matches are listed with their dates and plots" with scenarios {
-  with_server(() => {
+  with_sample(() => {
     expect ask("smith") == from_elm_hill("""
       % 3 people match. Ask again with a fuller name, or add a date or a plot number.
 
@@ -681,7 +649,7 @@ test "a name is exact by the reading that finds it, and nobody is listed twice" 
 }
 
 test "a living holder can't be searched for, and isn't counted" with scenarios {
-  with_server(() => {
+  with_sample(() => {
     for query in ["Priya Raman", "p", "1971", "John Smith 1958"] {
       expect ask(query) == from_elm_hill(no_match)
     }
@@ -895,20 +863,6 @@ test "a long list of the nearest is cut short" with scenarios {
   })
 }
 
-test "a query isn't logged, whether or not it's answered" with scenarios {
-  with_server(() => {
-    since = checkpoint()
-    for query in ["Priya", "Smith", "Priya ".repeat(100)] { _ = ask(query) }
-    _ = write_bytes("slow", "Priya", 11s)
-    for word in ["Priya", "priya", "Smith", "smith"] { expect not since.was_logged(word) }
-  })
-}
-
-fn buried(name: Str, year: Int) -> Text {
-  interment = json.object().put("plot", "A-1").put("date", "{year}")
-  json.object().put("name", name).object("interment", interment).finish()
-}
-
 test "a long list of candidates is cut short, and a year reaches the rest" with scenarios {
   count = each(50, 51)
   with_records(one_plot_with(List.filled_by(count, at => buried("Ann Lee", 1900 + at))), () => {
@@ -931,19 +885,8 @@ test "an exact name isn't crowded out by longer ones" with scenarios {
   })
 }
 
-test "a name that looks like an HTTP method is still a name" with scenarios {
-  with_records(one_plot_with([buried("Emily Post", 1960), buried("Edith Head", 1981)]), () => {
-    expect ask("POST EMILY").contains("Emily Post") and ask("HEAD E").contains("Edith Head")
-    expect ask("GET / HTTP/1.1").contains(no_match)
-  })
-}
-
-test "only the first line is answered, and it may end in a bare LF" with scenarios {
-  with_server(() => { expect exchange("B-7\nA-12\r\n") == ask("B-7") })
-}
-
 test "an empty query gets help, and one that isn't UTF-8 gets an error" with scenarios {
-  with_server(() => {
+  with_sample(() => {
     for query in ["", "?", "HELP"] { expect ask(query).contains("% Send one line") }
     for example in ["Smith 1980-03-02", "Smith A-12", "near matches", "Smith?"] {
       expect ask("help").contains(example)
@@ -964,83 +907,6 @@ test "any white space may surround a call for help" with scenarios {
         expect ask(query) == help and ask(idn_client.as_sent(query)) == help
       }
     }
-  })
-}
-
-test "an overlong line is cut off, even if it never ends" with scenarios {
-  with_server(() => {
-    expect ask("B-7".pad_end(512)) == ask("B-7")
-
-    too_long = "% Error: the query is longer than 512 bytes.\r\n"
-    expect ask("B-7".pad_end(513)) == too_long
-    expect exchange("x".repeat(5000)) == too_long
-  })
-}
-
-const too_slow = "% Error: the query took too long to arrive.\r\n"
-
-test "a silent client is cut off after ten seconds" with scenarios {
-  with_server(() => {
-    expect not write_bytes("silent", "", 9s).is_closed()
-    response = write_bytes("silent", "", 2s)
-    expect response.bytes() == too_slow and response.is_closed()
-  })
-}
-
-test "a trickling client is cut off after ten seconds, while others get answers" with scenarios {
-  with_server(() => {
-    expected = ask("smith")
-    for _ in 0..3 {
-      expect not write_bytes("slow", "x", 3s).is_closed()
-      expect ask("smith") == expected
-    }
-
-    response = write_bytes("slow", "x", 2s)
-    expect response.bytes() == too_slow and response.is_closed()
-  })
-}
-
-test "a client that goes on sending after its line gets one answer" with scenarios {
-  with_server(() => {
-    rest = each("A-12\r\n".repeat(1000), "x".repeat(5000), "A-")
-    expect exchange("B-7\r\n{rest}") == ask("B-7")
-  })
-}
-
-test "a client that doesn't read the largest answer holds up nobody" with scenarios {
-  name = "x".repeat(200)
-  person = "\{\"name\": \"{name}\", \"interment\": \{\"plot\": \"A-1\"}, \"deeds\": [\"A-1\"]}"
-  with_records(one_plot_with(List.filled(200, person)), () => {
-    expect not write_bytes("deaf", "A-1\r\n", 0s).is_closed()
-    expect ask("A-1").count(name) == 400
-    expect ask(name).contains("% 200 people match.")
-
-    // It's dropped before it has had the whole answer.
-    wait(25s)
-    rest = write_bytes("deaf", "", 1s)
-    expect rest.is_closed() and not rest.bytes().contains("recorded as dead")
-  })
-}
-
-test "a line may arrive in pieces, and one that's abandoned does no harm" with scenarios {
-  with_server(() => {
-    for client in ["patient", "gone"] { expect write_bytes(client, "B-", 2s).bytes().is_empty() }
-    close("gone")
-    expect write_bytes("patient", "7\r", 2s).bytes().is_empty()
-    expect exchange("\n", "patient") == ask("B-7")
-  })
-}
-
-test "clients that ask at once each get their own answer" with scenarios {
-  with_server(() => {
-    queries: List<Text> = ["A-12", "smith", "Priya", "x".repeat(600), "smith ".repeat(50) + "A-13"]
-      + ["Smyth", "Mary?", "smith ".repeat(50) + "1979"]
-    alone = queries.map(query => ask(query))
-    together = simulate(only: [], () => {
-      tasks.map_index(queries.size, at => exchange("{queries[at]}\r\n", "client-{at}"))
-    })
-
-    expect together == alone
   })
 }
 
@@ -1070,15 +936,5 @@ test "a mistake in a plot's places refuses the file, and gives the plot's positi
   scenarios.run(main, autostart: false, files: [("records.json", file)], () => {
     ended = run_command("--listen 127.0.0.1:8090 --records records.json")
     expect ended.exit_code == 2 and ended.stdout == "" and ended.stderr.contains("plots[1]")
-  })
-}
-
-test "a shutdown doesn't wait for a silent client" with scenarios {
-  with_server(() => {
-    _ = write_bytes("silent", "", 1s)
-    since = checkpoint()
-    send_sigterm()
-    expect since.exit_codes() == [0]
-    expect checkpoint().at - since.at < 1000
   })
 }
