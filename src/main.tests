@@ -3,11 +3,11 @@ import tasks
 import server/scenarios {
   checkpoint, close, move_clock, run_command, send_sigterm, start, wait, write_bytes,
 }
-import ./fixtures
 import ./idn_client
-import ./reply
-import ./scenes/files { buried, one_plot_with, sample }
-import ./scenes/server { ask, exchange, from_elm_hill, no_match, with_records, with_sample }
+import ./scenes/files { buried, died, one_plot_with, sample, sample_with }
+import ./scenes/server {
+  ask, candidates, exchange, fields_of, from_elm_hill, no_match, with_records, with_sample,
+}
 
 test "a plot is found however its number is written" with scenarios {
   with_sample(() => {
@@ -57,241 +57,6 @@ test "a plot shows who is buried there and when, and its dead deed holders" with
 
       % Deed holders are shown only if they are recorded as dead.
       """)
-  })
-}
-
-test "a living holder stays hidden beside a dead one of the same name" with scenarios {
-  with_sample(() => {
-    text = ask("A-13")
-    expect text.count("Deed holder: John Smith") == 1
-    expect text.contains("1901") and not text.contains("1958")
-  })
-}
-
-test "a doubtful death is hidden, and logged without the name" with scenarios {
-  file = one_plot_with([`{"name": "Ann Lee", "died": "9999-12-31", "deeds": ["A-1"]}`])
-  with_records(file, () => {
-    since = checkpoint()
-    start([])
-    expect not ask("A-1").contains("Lee")
-    expect since.was_logged("people[0] is treated as living") and not since.was_logged("Lee")
-  })
-}
-
-// The sample, with a plot whose number is a year, and people[0] to people[6] put before its own.
-fn with_odd_entries(scenario: fn()) {
-  people = """
-    \{"name": "Ruth Vale", "born": "1958-04-09", "died": "1970-01-01", "deeds": ["B-7"]},
-    \{"name": "Owen Vale", "died": "1900-01-01", "deeds": ["B-7"]},
-    \{"name": "Ida Vale", "died": "1900-01-01", "dead": true, "deeds": ["B-7"]},
-    \{"name": "Baby Jones", "born": "1950-03-02", "died": "1950-03-01",
-     "interment": \{"plot": "C-1", "date": "1950-03-04"}},
-    \{"name": "Ann Jones", "born": "1958", "interment": \{"plot": "C-1", "date": "1900-01-01"}},
-    \{"name": "Tom Jones", "born": "1960", "died": "1906", "deeds": ["C-1"]},
-    \{"name": "Edna Smith", "died": "1999", "interment": \{"plot": "1980"}},
-    """
-  file = sample
-    .replace(`"plots": [`, `"plots": [{"number": "1980"},`)
-    .replace(`"people": [`, `"people": [` + people)
-  with_records(file, scenario)
-}
-
-test "a filler for a date of death doesn't expose a holder" with scenarios {
-  with_odd_entries(() => {
-    since = checkpoint()
-    start([])
-    for name in ["Ruth Vale", "Owen Vale"] { expect ask(name) == from_elm_hill(no_match) }
-    expect ask("Vale").contains("Name:        Ida Vale\r\n")
-
-    plot = ask("B-7")
-    expect plot.count("Deed holder:") == 1 and plot.contains("Deed holder: Ida Vale\r\n")
-
-    for at in [0, 1] { expect since.was_logged("people[{at}] is treated as living") }
-    for text in ["people[2]", "Ruth", "Owen", "Vale"] { expect not since.was_logged(text) }
-  })
-}
-
-// The sample, with names that families spell in other ways. Its people[75] is Rex Vale.
-fn with_variant_names(scenario: fn()) { with_records(variant_names(), scenario) }
-
-fn variant_names() -> Text {
-  var deaths: List<(Text, Int)> = [
-    ("Katherine Clarke", 1975),
-    ("Catherine Clarke", 1988),
-    ("Katharine Clark", 1920),
-    ("Angus McDonald", 1950),
-    ("Piet van der Berg", 1961),
-    ("Wm. Taylor", 1890),
-    ("J. R. Hartley", 1999),
-    ("James H. Wilson", 1970),
-    ("Priya Ramon", 2001),
-  ]
-
-  for year in 1901..=1960 { deaths.push(("Eva Stone", year)) }
-  people = deaths.map(((name, year)) => {
-    `{"name": "` + name + `", "died": "` + "{year}" + `", "interment": {"plot": "C-1"}},`
-  })
-
-  vales = """
-    \{"name": "Rex Vale", "died": "1900-01-01", "deeds": ["B-7"],
-     "interment": \{"plot": "B-7", "date": "1900-01-01"}},
-    \{"name": "Una Vale", "interment": \{"plot": "B-7", "date": "1900-01-01"}}
-    """
-  sample.utf8_lossy().replace("\n  ]\n}", ",{people.join("")}{vales}]}")
-}
-
-test "a filler for a date of burial doesn't expose a holder" with scenarios {
-  with_variant_names(() => {
-    since = checkpoint()
-    start([])
-    expect ask("Vale").contains("Name:        Una Vale\r\n")
-    expect ask("Rex Vale") == from_elm_hill(no_match)
-
-    plot = ask("B-7")
-    expect plot.count("Interment:") == 1 and plot.contains("Interment:   Una Vale\r\n")
-    expect not plot.contains("Deed holder:")
-
-    expect since.was_logged("people[75] is treated as living")
-    for text in ["people[76]", "Rex", "Vale"] { expect not since.was_logged(text) }
-  })
-}
-
-test "a slip in a date hides a deed holder, but not a grave" with scenarios {
-  with_odd_entries(() => {
-    since = checkpoint()
-    start([])
-    expect ask("Jones") == from_elm_hill("""
-      Name:        Baby Jones
-      Born:        1950-03-02
-      Died:        1950-03-01
-      Buried:      1950-03-04
-      Plot:        C-1
-      """)
-    for name in ["Ann Jones", "Tom Jones"] { expect ask(name) == from_elm_hill(no_match) }
-
-    plot = ask("C-1")
-    expect plot.count("Interment:") == 1 and plot.contains("Interment:   Baby Jones\r\n")
-    expect plot.count("Deed holder:") == 1 and plot.contains("Deed holder: Zoë Müller\r\n")
-
-    expect since.was_logged("people[3] needs to be corrected")
-    for at in [4, 5] { expect since.was_logged("people[{at}] is treated as living") }
-    for text in ["people[3] is treated", "people[4] needs", "people[6]", "Baby", "Jones"] {
-      expect not since.was_logged(text)
-    }
-  })
-}
-
-test "a burial before the birth is logged as an entry to correct" with scenarios {
-  ann = `{"name": "Ann Lee", "born": "1950", "interment": {"plot": "A-1", "date": "1905"}}`
-  with_records(one_plot_with([ann]), () => {
-    since = checkpoint()
-    start([])
-    expect since.was_logged("people[0] needs to be corrected") and not since.was_logged("living")
-  })
-}
-
-// The sample, with more plots and people. Tom Reed is people[6], and Al Vale is people[12].
-fn with_hard_cases(scenario: fn()) {
-  plots = `{"number": "D-1", "places": 2}, {"number": "D-2", "places": 4}, {"number": "Æ-12"},`
-  dated = """
-    ,\{"name": "Tom Reed", "died": "1990", "interment": \{"plot": "D-1"}},
-    \{"name": "Ada Reed", "born": "1940", "died": "2027-01-03", "deeds": ["D-1"],
-     "interment": \{"plot": "D-1", "date": "2999-01-09"}},
-    \{"name": "Bo Lind", "dead": true, "interment": \{"plot": "D-2", "date": "2999-01-09"}},
-    \{"name": "Eva Lind", "born": "1960", "deeds": ["D-2"],
-     "interment": \{"plot": "D-2", "date": "2999-01-09"}},
-    \{"name": "Ivo Lind", "born": "1960", "died": "1970-01-01", "deeds": ["D-2"],
-     "interment": \{"plot": "D-2", "date": "2999-01-09"}},
-    \{"name": "Una Lind", "interment": \{"plot": "D-2", "date": "2999-01-09"}},
-    \{"name": "Al Vale", "born": "1920", "died": "1985-03-02",
-     "interment": \{"plot": "B-7", "date": "1900-01-01"}},
-    \{"name": "Bea Vale", "born": "1920", "died": "1900-01-01",
-     "interment": \{"plot": "B-7", "date": "1985-03-06"}},
-    \{"name": "Cy Vale", "born": "1970-01-01", "died": "1955-03-02", "deeds": ["B-7"],
-     "interment": \{"plot": "B-7", "date": "1955-03-06"}},
-    \{"name": "Di Vale", "born": "1958", "died": "1900-01-01", "deeds": ["B-7"],
-     "interment": \{"plot": "B-7", "date": "1900-01-01"}},
-    \{"name": "Ed Vale", "born": "1960", "died": "1906", "deeds": ["B-7"],
-     "interment": \{"plot": "B-7", "date": "1900-01-01"}},
-    \{"name": "Flo Vale", "born": "1958", "interment": \{"plot": "B-7", "date": "1900-01-01"}}
-    """
-  undated = [
-    "Ægir Hansen", "Anna Hansen", "Œdipe Roy", "IJsbrand Bakker", "Æ. Holm", "Kelp Jones",
-  ].map(name => `,{"name": "` + name + `", "interment": {"plot": "C-1"}}`)
-  file = sample
-    .replace(`"plots": [`, `"plots": [` + plots)
-    .replace("\n  ]\n}", "{dated}{undated.join("")}]}")
-  with_records(file, scenario)
-}
-
-// Returns the values of an answer's fields that have this title.
-fn fields_of(answer: Str, title: Str) -> List<Text> {
-  answer.lines().filter_map(line => line.strip_prefix("{title}:").map(value => copy value.trim()))
-}
-
-test "a booked funeral hides only someone whose death isn't plain" with scenarios {
-  with_hard_cases(() => {
-    since = checkpoint()
-    start([])
-    ada = ask("Ada Reed")
-    expect fields_of(ada, "Name") == ["Ada Reed"] and fields_of(ada, "Buried") == ["2999-01-09"]
-
-    d1 = ask("D-1")
-    expect fields_of(d1, "Free places") == ["0 of 2"]
-    expect fields_of(d1, "Interment") == ["Tom Reed", "Ada Reed"]
-    expect fields_of(d1, "Deed holder") == ["Ada Reed"]
-
-    expect fields_of(ask("Lind"), "Name") == ["Bo Lind"]
-    for name in ["Eva Lind", "Ivo Lind", "Una Lind"] { expect ask(name) == from_elm_hill(no_match) }
-
-    d2 = ask("D-2")
-    expect fields_of(d2, "Free places") == ["2 of 4"]
-    expect fields_of(d2, "Interment") == ["Bo Lind"] and fields_of(d2, "Deed holder").is_empty()
-
-    for at in [7, 8] { expect not since.was_logged("people[{at}]") }
-    for at in [9, 10, 11] { expect since.was_logged("people[{at}] is treated as living") }
-  })
-}
-
-test "a filler hides only someone whose death isn't plain" with scenarios {
-  with_hard_cases(() => {
-    since = checkpoint()
-    start([])
-    b7 = ask("B-7")
-    expect fields_of(b7, "Interment") == ["Bea Vale", "Cy Vale", "Al Vale"]
-    expect fields_of(b7, "Deed holder") == ["Cy Vale"]
-
-    expect candidates("Vale") == [
-      "Bea Vale 1920 1900-01-01 1985-03-06 B-7 -",
-      "Cy Vale 1970-01-01 1955-03-02 1955-03-06 B-7 B-7",
-      "Al Vale 1920 1985-03-02 1900-01-01 B-7 -",
-    ]
-
-    for at in [12, 13, 14] {
-      expect since.was_logged("people[{at}] needs to be corrected")
-    }
-
-    for at in [15, 16, 17] { expect since.was_logged("people[{at}] is treated as living") }
-  })
-}
-
-// A scene's clock begins just after 09:00 UTC on 2027-03-01.
-test "a death or a burial counts from the first start on its day, in UTC" with scenarios {
-  event = each(`"died": "DAY"`, `"interment": {"plot": "A-1", "date": "DAY"}`)
-  today = `{"name": "Ann Lee", "deeds": ["A-1"], ` + event.replace("DAY", "2027-03-01") + "}"
-  tomorrow = `{"name": "Cy Lee", "deeds": ["A-1"], ` + event.replace("DAY", "2027-03-02") + "}"
-  with_records(one_plot_with([today, tomorrow]), () => {
-    move_clock(14h + 58m)
-    start([])
-    before_midnight = ask("A-1")
-    expect before_midnight.contains("Deed holder: Ann Lee") and not before_midnight.contains("Cy")
-    expect ask("lee").contains("Name:        Ann Lee")
-
-    wait(3m)
-    expect ask("A-1") == before_midnight
-
-    start([])
-    expect ask("A-1").contains("Deed holder: Cy Lee") and ask("lee").contains("% 2 people match.")
   })
 }
 
@@ -379,7 +144,9 @@ test "a name matches by whole words and initials, in any order" with scenarios {
 }
 
 test "Æ, Œ and Ĳ are initials" with scenarios {
-  with_hard_cases(() => {
+  names = ["Ægir Hansen", "Anna Hansen", "Œdipe Roy", "IJsbrand Bakker", "Æ. Holm"]
+  people = names.map(name => `{"name": "` + name + `", "interment": {"plot": "C-1"}}`)
+  with_records(sample_with(people, [`{"number": "Æ-12"}`]), () => {
     for query in ["Æ. Hansen", "hansen æ", "AE Hansen"] {
       expect fields_of(ask(query), "Name") == ["Ægir Hansen"]
     }
@@ -417,7 +184,7 @@ test "an acute accent will do for an apostrophe" with scenarios {
 }
 
 test "a name that's sent as punycode is found" with scenarios {
-  with_odd_entries(() => {
+  with_sample(() => {
     for query in ["xn--mller-kva", "XN--ZO-IJA Muller", "z.xn--mller-kva C-1"] {
       expect ask(query).contains("Name:        Zoë Müller\r\n")
     }
@@ -469,8 +236,13 @@ test "several matches are listed with their dates and plots" with scenarios {
   })
 }
 
+// In the sample, 1980 is a year. Here it's also the plot of Edna Smith.
+fn with_plot_1980(scene: fn()) {
+  with_records(sample_with([died("Edna Smith", 1999, "1980")], [`{"number": "1980"}`]), scene)
+}
+
 test "a search is narrowed by a month or a day" with scenarios {
-  with_odd_entries(() => {
+  with_plot_1980(() => {
     john = ask("John Smith 1901")
     expect john.contains("Name:        John Smith\r\n") and john.contains("Plot:        A-12\r\n")
     for query in ["John Smith 1980-03-02", "1980-03, Smith", "smith 1901-07-14", "j,1980-03,s"] {
@@ -484,15 +256,10 @@ test "a search is narrowed by a month or a day" with scenarios {
   })
 }
 
-// Returns the rows of a list of candidates, with one space between words.
-fn candidates(query: Str) -> List<Text> {
-  ask(query).lines()[5..].map(row => row.words().list().join(" "))
-}
-
 const john_row = "John Smith 1901-07-14 1980-03-02 1980-03-06 A-12 A-12, A-13"
 
 test "a search is narrowed by a plot at its end" with scenarios {
-  with_odd_entries(() => {
+  with_plot_1980(() => {
     for query in ["John Smith A-12", "smith j a 12"] { expect ask(query) == ask("John Smith 1901") }
     expect candidates("John Smith A-13") == [john_row, "John Albert Smith 1930 1944 unknown A-13 -"]
     expect ask("Smith 1944 A-13").contains("Name:        John Albert Smith\r\n")
@@ -503,18 +270,8 @@ test "a search is narrowed by a plot at its end" with scenarios {
   })
 }
 
-test "a name with a plot says nothing of a living holder" with scenarios {
-  with_odd_entries(() => {
-    for query in ["Nobody B-7", "Mary Smith A-13", "Priya B-7", "John Smith 1958-01-09 A-13"] {
-      expect ask(query) == from_elm_hill(no_match)
-    }
-
-    for query in ["Ruth Vale B-7", "Tom Jones C-1"] { expect ask(query) == from_elm_hill(no_match) }
-  })
-}
-
 test "a number that's both a year and a plot is read as each" with scenarios {
-  with_odd_entries(() => {
+  with_plot_1980(() => {
     expect candidates("Smith 1980") == [john_row, "Edna Smith unknown 1999 unknown 1980 -"]
     expect ask("1980").contains("Plot:        1980\r\n\r\nInterment:   Edna Smith\r\n")
   })
@@ -536,14 +293,21 @@ test "a name is exact by the reading that finds it, and nobody is listed twice" 
   })
 }
 
-test "a living holder can't be searched for, and isn't counted" with scenarios {
-  with_sample(() => {
-    for query in ["Priya Raman", "p", "1971", "John Smith 1958"] {
-      expect ask(query) == from_elm_hill(no_match)
-    }
+// The sample, with names that families spell in other ways, and more Eva Stones than a list shows.
+fn with_variant_names(scene: fn()) {
+  var deaths: List<(Text, Int)> = [
+    ("Katherine Clarke", 1975),
+    ("Catherine Clarke", 1988),
+    ("Katharine Clark", 1920),
+    ("Angus McDonald", 1950),
+    ("Piet van der Berg", 1961),
+    ("Wm. Taylor", 1890),
+    ("J. R. Hartley", 1999),
+    ("James H. Wilson", 1970),
+  ]
 
-    expect ask("John Smith").contains("% 2 people match.")
-  })
+  for year in 1901..=1960 { deaths.push(("Eva Stone", year)) }
+  with_records(sample_with(deaths.map(((name, year)) => died(name, year, "C-1"))), scene)
 }
 
 // Expects a whole list with this title, and returns each row's name and year of death.
@@ -720,27 +484,6 @@ test "a name in the file that ends in ? still gets its dates and plot" with scen
   })
 }
 
-test "near matches say nothing of a living holder" {
-  everyone = records.parse(variant_names())
-  living = ["Priya Raman", "Rex Vale"]
-  people = everyone.people.filter(person => {
-    not living.has(person.name) and person.born?.year_number() != 1958
-  })
-
-  expect people.size == everyone.people.size - 3
-  with_them = fixtures.published(everyone)
-  without = fixtures.published(records.Records { ..everyone, people })
-
-  query = each("Priya Raman", "Priya Raman B-7", "Prija Raman B-7?", "John Smith 1959", "Rex Vale?")
-  answer = reply.answer(with_them, query)
-  expect answer == reply.answer(without, query)
-  if query == "Priya Raman" {
-    expect answer.contains("the nearest: 1 in all") and answer.contains("Priya Ramon")
-  } else {
-    expect answer == from_elm_hill(no_match)
-  }
-}
-
 test "a long list of the nearest is cut short" with scenarios {
   with_variant_names(() => {
     lines = ask("Eva Stoner").lines().map(line => line.words().list().join(" "))
@@ -786,7 +529,8 @@ test "an empty query gets help, and one that isn't UTF-8 gets an error" with sce
 }
 
 test "any white space may surround a call for help" with scenarios {
-  with_hard_cases(() => {
+  // If "help" were searched for, Kelp would be near.
+  with_records(sample_with([died("Kelp Jones", 1950, "C-1")]), () => {
     help = ask("help")
     for code in 0..0x10000 {
       space = Char.of(u32(code)) else continue
