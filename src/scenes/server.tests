@@ -57,3 +57,19 @@ pub fn entries_logged(since: Checkpoint, file: [u8]) -> List<(Text, Logged)> {
 
   entries
 }
+
+// Expects a whole list with this title, and returns each row's name and date of death.
+fn listed_below(title: Str, query: Str) -> List<Text> {
+  lines = ask(query).lines().map(line => copy line)
+  rows = lines[5..].map(row => row.split_text("  ").filter(cell => not cell.is_blank()))
+  expect lines[2] == "% {title}: {rows.size} in all. Ask again with a name as it's shown."
+  rows.map(cells => "{cells[0]} {cells[2].trim()}")
+}
+
+pub fn nearest(query: Str) -> List<Text> {
+  listed_below("No match, but here are the nearest", query)
+}
+
+pub fn matching_and_near(query: Str) -> List<Text> {
+  listed_below("Matches and near matches", query)
+}
