@@ -160,10 +160,13 @@ pub fn Directory.plot(self, number: Str) -> read Plot? {
   claim result == @plots.get(spelling.plot_key(number))
   claim if result is some(plot) { spelling.plot_key(plot.number) == spelling.plot_key(number) }
 
-  @plots.get(spelling.plot_key(number))
+  @plot_by_words(spelling.words(number))
 }
 
-pub fn Directory.has_plot(self, words: [Text]) -> Bool { @plots.has(spelling.plot_key_of(words)) }
+// Is like `plot`, for a caller that already has the number's words, which are slow to find.
+pub fn Directory.plot_by_words(self, words: [Text]) -> read Plot? {
+  @plots.get(spelling.plot_key_of(words))
+}
 
 pub fn Directory.buried_in(self, plot: Plot) -> Listing {
   claim result.is_of(@all_buried_at(spelling.plot_key(plot.number)), 200)

@@ -1,9 +1,9 @@
 // Turns a query into the text that's sent back. A line that begins with % is a remark, as is usual
 // in WHOIS.
-import time
 import unicode
 import ./dates { PartialDate }
 import ./directory { Directory, Listing }
+import ./intent { as_meant }
 import ./punycode
 import ./records { Label, Person, Plot }
 import ./search
@@ -72,13 +72,12 @@ pub fn is_broad_search(cemetery: Directory, line: [u8]) -> Bool {
   }
 
   meant = as_meant(cemetery, query)
-  if asks_for_help(meant) or search.asks_for_near(meant) { return false }
-  words = spelling.words(meant)
-  if cemetery.has_plot(words) { return false }
+  if search.asks_for_near(meant) { return false }
+  :search(word_count) = intent.of(cemetery, meant) else return false
 
   // Punycode is also read as it was sent. Each word could begin a plot's number, and add a reading.
   (decoded != query and query.size + decoded.size > max_quick_size_of_both)
-    or words.size > max_quick_words
+    or word_count > max_quick_words
     or cemetery.search_cost(cemetery.readings(query)) > 5000
 }
 
@@ -107,28 +106,19 @@ fn body_without_near(cemetery: Directory, query: Str) -> Text? {
   }
 
   meant = as_meant(cemetery, query)
-  if asks_for_help(meant) { return help }
-  if cemetery.plot(meant) is some(plot) { return describe_plot(cemetery, plot) }
-  if search.asks_for_near(meant) { return none }
-
-  found = cemetery.search(cemetery.readings(query))
-  match found.shown {
-    [] => none
-    [person] => describe_person(cemetery, person)
-    else => list_candidates(found)
+  match intent.of(cemetery, meant) {
+    :help => help
+    :plot(plot) => describe_plot(cemetery, plot)
+    :search(_) if search.asks_for_near(meant) => none
+    :search(_) => {
+      found = cemetery.search(cemetery.readings(query))
+      match found.shown {
+        [] => none
+        [person] => describe_person(cemetery, person)
+        else => list_candidates(found)
+      }
+    }
   }
-}
-
-fn asks_for_help(query: Str) -> Bool { query is "" | "?" or query.equals_no_case_ascii("help") }
-
-// Decodes a query's punycode, unless it's the file's own way of writing a plot's number or a name.
-fn as_meant(cemetery: Directory, query: Str) -> Text {
-  decoded = punycode.decode_pieces(query)
-  if decoded == query or cemetery.plot(query) is not none or cemetery.has_name(query) {
-    return copy query
-  }
-
-  copy unicode.trim(decoded)
 }
 
 fn describe_person(cemetery: Directory, person: Person) -> Text {

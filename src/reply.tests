@@ -3,8 +3,10 @@
 import json
 import random
 import runtime
+import time
 import ./fixtures
 import ./idn_client
+import ./records { Records }
 
 type Word = ann | amy | lee | li
 type PlotNumber = Int where 1 <= it <= 3
@@ -163,7 +165,7 @@ type Room = [FewPlaces?; 3]
 const no_room_given: Room = [none, none, none]
 
 fn directory_of(entries: [Entry], room: Room = no_room_given) -> Directory {
-  file = json.encode(records.Records {
+  file = json.encode(Records {
     cemetery: "Elm Hill",
     plots: List.filled_by(3, at => Plot {
       number: "A-{at + 1}",
@@ -365,7 +367,7 @@ test "any name and any plot number can be asked for as they're written" (
     interment: records.Interment { plot: number, date: none },
   }
 
-  file = json.encode(records.Records {
+  file = json.encode(Records {
     cemetery: "Elm Hill",
     plots: [Plot { number, location: none }],
     people: [person],
@@ -432,7 +434,7 @@ test "a candidate is found again by their name and any date or plot in their row
   }
 
   plots = [Plot { number: grave, location: none }, Plot { number: deed, location: none }]
-  all = records.Records { cemetery: "Elm Hill", plots, people: [person] }
+  all = Records { cemetery: "Elm Hill", plots, people: [person] }
   cemetery = fixtures.published(all, time.Date { year: 9999, month: 12, day: 31 })
 
   record = answer(cemetery, "Lee")
@@ -514,7 +516,7 @@ fn crowd_of(count: Size, name: Label, numbers: [Text]) -> Directory {
 
   interment = records.Interment { plot: plots[0].number, date: none }
   people = List.filled(count, Person { name, born: none, died: none, dead: none, interment })
-  all = records.Records { cemetery: "Elm Hill", plots, people }
+  all = Records { cemetery: "Elm Hill", plots, people }
   fixtures.published(all)
 }
 
