@@ -11,13 +11,6 @@ import ./spelling
 
 const value_column = 13
 
-// In bytes. That's enough for any name or plot's number in a file.
-const max_quick_size = 200
-
-// These are ample for a real name with its dates and plot.
-const max_quick_words = 32
-const max_quick_size_of_both = 300  // a search in punycode, and what it decodes to
-
 // The most deeds that a person's record lists, and their row among candidates.
 const max_deeds_in_record = 200
 const max_deeds_in_row = 5
@@ -57,28 +50,6 @@ pub fn answer_without_near(cemetery: Directory, line: [u8]) -> Text? {
 
 fn framed(cemetery: Directory, text: Str) -> Text {
   "% {cemetery.cemetery}\n\n{text}".replace("\n", "\r\n")
-}
-
-// Returns true if `answer_without_near` may take more than about half a millisecond.
-pub fn is_broad_search(cemetery: Directory, line: [u8]) -> Bool {
-  query = unicode.trim(line.utf8() else return false)
-
-  // Just finding the words of a long query can be slow. Punycode can pack in four lines, and one
-  // ligature can unfold to four words.
-  decoded = punycode.decode_pieces(query)
-  if decoded.size > max_quick_size
-      or spelling.unfolded_size(decoded) > max(max_quick_size, cemetery.longest_plot_size) {
-    return true
-  }
-
-  meant = as_meant(cemetery, query)
-  if search.asks_for_near(meant) { return false }
-  :search(word_count) = intent.of(cemetery, meant) else return false
-
-  // Punycode is also read as it was sent. Each word could begin a plot's number, and add a reading.
-  (decoded != query and query.size + decoded.size > max_quick_size_of_both)
-    or word_count > max_quick_words
-    or cemetery.search_cost(cemetery.readings(query)) > 5000
 }
 
 pub fn refusal(reason: Str) -> Text { "% Error: {reason}.\r\n" }

@@ -5,6 +5,7 @@ import server/listener
 import ./directory { Directory }
 import ./lobby { Client }
 import ./reply
+import ./triage
 
 const max_line_size = 512  // in bytes, which is ample for the longest name that a file may have
 const busy = "the server is busy. Try again later"
@@ -72,10 +73,10 @@ pub fn handle_connection(
 fn answer_in_turn(cemetery: Directory, line: [u8], client: Client) -> Text? {
   claim if result is some(answer) { answer == reply.answer(cemetery, line) }
   claim if result is none {
-    reply.is_broad_search(cemetery, line) or reply.answer_without_near(cemetery, line) is none
+    triage.is_slow(cemetery, line) or reply.answer_without_near(cemetery, line) is none
   }
 
-  plain = if reply.is_broad_search(cemetery, line) {
+  plain = if triage.is_slow(cemetery, line) {
     try in_turn(
       client,
       "broad searches",
