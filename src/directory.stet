@@ -6,6 +6,7 @@ import ./dates { PartialDate }
 import ./index { Index }
 import ./names { Names }
 import ./privacy { PublicRecords }
+import ./privacy_rule as rule
 import ./search { Reading }
 import ./records { Label, Person, Places, Plot, Records, is_buried_at }
 import ./spelling
@@ -430,7 +431,7 @@ spec fn fits_date(person: Person, date: PartialDate) -> Bool {
 }
 
 spec fn takes_place(person: Person, key: Text, today: time.Date) -> Bool {
-  is_buried_at(person, key) and (person.deeds.size == 0 or privacy.is_recorded_dead(person, today))
+  is_buried_at(person, key) and (person.deeds.size == 0 or rule.is_recorded_dead(person, today))
 }
 
 spec fn holds_deed_to(person: Person, key: Text) -> Bool {
@@ -489,8 +490,8 @@ pub proof fn interments_take_places(all: Records, today: time.Date, key: Text) {
 proof fn listed_and_unlisted_add_up(people: [Person], plots: [Plot], today: time.Date, key: Text) {
   require records.has_places(plots, key)
 
-  spec listed = people.filter(person => privacy.is_recorded_dead(person, today))
-  spec unlisted = people.filter_map(person => privacy.unlisted_place(person, plots, today))
+  spec listed = people.filter(person => rule.is_recorded_dead(person, today))
+  spec unlisted = people.filter_map(person => rule.unlisted_grave(person, plots, today))
   claim listed.count(person => is_buried_at(person, key)) + unlisted.count_of(key)
     == people.count(person => takes_place(person, key, today))
 

@@ -3,6 +3,7 @@
 import time
 import ./directory { Directory }
 import ./privacy
+import ./privacy_rule as rule
 import ./records { Person, Records }
 import ./reply { answer }
 import ./search
@@ -18,7 +19,7 @@ pub proof fn the_living_leave_no_trace(
   today: time.Date,
   line: [u8],
 ) {
-  require at < with_them.people.size, not privacy.is_recorded_dead(with_them.people[at], today)
+  require at < with_them.people.size, not rule.is_recorded_dead(with_them.people[at], today)
   require with_them.people[at].deeds.size > 0
     or not records.is_in_plot_with_places(with_them.people[at], with_them.plots)
   require without.people == with_them.people[..at] + with_them.people[at + 1..]
@@ -30,10 +31,10 @@ pub proof fn the_living_leave_no_trace(
   }
 
   // The same people and places are published, and an answer is made from nothing else.
-  prove with_them.people.filter_map(person => privacy.unlisted_place(person, without.plots, today))
-    == without.people.filter_map(person => privacy.unlisted_place(person, without.plots, today))
-  prove with_them.people.filter(person => privacy.is_recorded_dead(person, today))
-    == without.people.filter(person => privacy.is_recorded_dead(person, today))
+  prove with_them.people.filter_map(person => rule.unlisted_grave(person, without.plots, today))
+    == without.people.filter_map(person => rule.unlisted_grave(person, without.plots, today))
+  prove with_them.people.filter(person => rule.is_recorded_dead(person, today))
+    == without.people.filter(person => rule.is_recorded_dead(person, today))
 }
 
 // Of that exception, an answer shows only the place that they take. It's the same if they're
@@ -46,9 +47,9 @@ pub proof fn only_their_place_shows(
   today: time.Date,
   line: [u8],
 ) {
-  require at < all.people.size, privacy.unlisted_place(other, all.plots, today) is not none
-  require privacy.unlisted_place(all.people[at], all.plots, today)
-    == privacy.unlisted_place(other, all.plots, today)
+  require at < all.people.size, rule.unlisted_grave(other, all.plots, today) is not none
+  require rule.unlisted_grave(all.people[at], all.plots, today)
+    == rule.unlisted_grave(other, all.plots, today)
   require swapped.people == all.people[..at] + [other] + all.people[at + 1..]
   require swapped.cemetery == all.cemetery, swapped.plots == all.plots
 
@@ -58,13 +59,13 @@ pub proof fn only_their_place_shows(
   }
 
   prove all.people == all.people[..at] + [all.people[at]] + all.people[at + 1..]
-  prove all.people.filter(person => privacy.is_recorded_dead(person, today))
-    == swapped.people.filter(person => privacy.is_recorded_dead(person, today))
+  prove all.people.filter(person => rule.is_recorded_dead(person, today))
+    == swapped.people.filter(person => rule.is_recorded_dead(person, today))
 }
 
 // Someone who is recorded as dead is found by their own name, their grave and each of their deeds.
 pub proof fn the_dead_are_found(all: Records, person: Person, today: time.Date) {
-  require all.people.has(person), privacy.is_recorded_dead(person, today)
+  require all.people.has(person), rule.is_recorded_dead(person, today)
   require spelling.words(person.name).size > 0  // as records.parse ensures
 
   spec public = privacy.publish(all, today)
@@ -98,7 +99,7 @@ pub proof fn asking_again_finds_them(
   today: time.Date,
   readings: [search.Reading],
 ) {
-  require all.people.has(person), privacy.is_recorded_dead(person, today)
+  require all.people.has(person), rule.is_recorded_dead(person, today)
   require any reading in readings { directory.describes(reading, person) }
 
   spec public = privacy.publish(all, today)

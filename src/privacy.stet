@@ -3,6 +3,7 @@
 // deed is the place that their interment takes, and of a deed holder, nothing.
 import time
 import ./dates { PartialDate }
+import ./privacy_rule as rule
 import ./records { Label, Person, Plot, Records }
 import ./spelling
 
@@ -13,77 +14,16 @@ pub type PublicRecords {
   pub readonly people: List<Person>,
   pub readonly unlisted_graves: List<Text>,  // a plot key for each place that someone else takes
 }
-  claim every person in @people { not may_be_alive(person) }
-
-// Nothing in this person's entry says that they're dead, or it says that they aren't.
-pub spec fn may_be_alive(person: Person) -> Bool {
-  match person.dead {
-    some(is_dead) => not is_dead
-    none => (person.died is none or means_none(person.died)) and may_be_unburied(person)
-  }
-}
-
-spec fn may_be_unburied(person: Person) -> Bool {
-  person.interment is none or (person.deeds.size > 0 and means_none(person.interment?.date))
-}
-
-spec fn means_none(event: PartialDate?) -> Bool {
-  event is some(:day(day))
-    and (day.year, day.month, day.day) is (1753, 1, 1)
-      | (1899, 12, 30)
-      | (1900, 1, 1)
-      | (1970, 1, 1)
-}
-
-spec fn is_plainly_dead(person: Person, today: time.Date) -> Bool {
-  person.dead == true
-    or has_happened(person.died, today)
-    or has_happened(person.interment?.date, today)
-}
-
-spec fn has_happened(event: PartialDate?, today: time.Date) -> Bool {
-  event is not none and not means_none(event) and not is_to_come(event, today)
-}
-
-spec fn is_to_come(event: PartialDate?, today: time.Date) -> Bool {
-  event is some(date) and dates.precedes(:day(today), date)
-}
-
-spec fn precedes_birth(event: PartialDate?, person: Person) -> Bool {
-  event is some(date) and person.born is some(birth) and dates.precedes(date, birth)
-}
-
-// README.md's rule for who is recorded as dead. Everyone else is treated as living.
-pub spec fn is_recorded_dead(person: Person, today: time.Date) -> Bool {
-  not may_be_alive(person)
-    and not is_to_come(person.died, today)
-    and (is_plainly_dead(person, today) or not is_to_come(person.interment?.date, today))
-    and is_believable(person.died, person, today)
-    and is_believable(person.interment?.date, person, today)
-}
-
-spec fn is_believable(event: PartialDate?, person: Person, today: time.Date) -> Bool {
-  not precedes_birth(event, person)
-    or (person.deeds.size == 0 and not means_none(event))
-    or (is_plainly_dead(person, today) and (means_none(event) or means_none(person.born)))
-}
-
-// Someone who is treated as living still takes a place in their plot, unless they hold a deed.
-pub spec fn unlisted_place(person: Person, plots: [Plot], today: time.Date) -> Text? {
-  interment = person.interment else return none
-  key = spelling.plot_key(interment.plot)
-  is_hidden_without_deed = not is_recorded_dead(person, today) and person.deeds.size == 0
-  if is_hidden_without_deed and records.has_places(plots, key) { key } else { none }
-}
+  claim every person in @people { not rule.may_be_alive(person) }
 
 pub fn publish(all: Records, today: time.Date) -> PublicRecords {
   // Those who are recorded as dead are all kept, as they were written, and nobody else is.
-  claim result.people == all.people.filter(person => is_recorded_dead(person, today))
+  claim result.people == all.people.filter(person => rule.is_recorded_dead(person, today))
   claim result.cemetery == all.cemetery and result.plots == all.plots
 
   // Of the others, all that's kept is the plot of each who holds no deed, if that plot has places.
   claim result.unlisted_graves
-    == all.people.filter_map(person => unlisted_place(person, all.plots, today))
+    == all.people.filter_map(person => rule.unlisted_grave(person, all.plots, today))
 
   people = all.people.filter(person => standing(person, today) is :dead)
   with_places = records.keys_with_places(all.plots)
@@ -103,8 +43,8 @@ fn unlisted_grave(person: Person, with_places: Set<Text>, today: time.Date) -> T
 pub type Standing = living | dead | doubtful
 
 pub fn standing(person: Person, today: time.Date) -> Standing {
-  claim (result is :dead) == is_recorded_dead(person, today)
-  claim if may_be_alive(person) { result is not :dead }
+  claim (result is :dead) == rule.is_recorded_dead(person, today)
+  claim if rule.may_be_alive(person) { result is not :dead }
 
   // Whoever is hidden despite a sign of death, even a filler, is brought to the cemetery's notice.
   claim if person.died is not none or person.interment is not none { result is not :living }
@@ -117,29 +57,29 @@ pub fn standing(person: Person, today: time.Date) -> Standing {
   claim if person.interment?.date is some(:day(day))
       and today < day
       and person.dead != true
-      and (person.died is none or means_none(person.died)) {
+      and (person.died is none or rule.is_filler(person.died)) {
     result is not :dead
   }
 
   // A grave that's only reserved doesn't expose its holder, whatever fillers the office wrote.
   claim if person.deeds.size > 0
       and person.dead != true
-      and means_none(person.interment?.date)
-      and (person.died is none or means_none(person.died)) {
+      and rule.is_filler(person.interment?.date)
+      and (person.died is none or rule.is_filler(person.died)) {
     result is :doubtful
   }
 
   // Nobody is hidden if their death is recorded, in years between their birth's and this one.
-  claim if not may_be_alive(person)
+  claim if not rule.may_be_alive(person)
       and is_in_lifetime(person.died, person, today)
       and is_in_lifetime(person.interment?.date, person, today) {
     result is :dead
   }
 
   // Neither a filler nor a booked funeral hides someone whose death is plain.
-  claim if is_plainly_dead(person, today)
+  claim if rule.has_plain_death(person, today)
       and person.dead != false
-      and not is_to_come(person.died, today)
+      and not rule.is_in_future(person.died, today)
       and (person.deeds.size == 0 or are_real_dates_in_order(person)) {
     result is :dead
   }
@@ -163,19 +103,29 @@ pub fn standing(person: Person, today: time.Date) -> Standing {
   is_contradicted = person.dead == false
     or is_in_future(person.died, today)
     or (is_in_future(buried, today) and not is_plain)
-    or casts_doubt(person.died, person, is_plain)
-    or casts_doubt(buried, person, is_plain)
+    or not is_believable(person.died, person, today)
+    or not is_believable(buried, person, today)
   if (is_plain or has_burial) and not is_contradicted { :dead } else { :doubtful }
 }
 
 fn has_plain_death(person: Person, today: time.Date) -> Bool {
+  claim result == rule.has_plain_death(person, today)
+
   person.dead == true or [person.died, person.interment?.date].any(event => {
     event is not none and not is_filler(event) and not is_in_future(event, today)
   })
 }
 
-fn is_in_future(event: PartialDate?, today: time.Date) -> Bool {
-  event is some(date) and PartialDate.day(today).is_surely_before(date)
+fn is_believable(event: PartialDate?, person: Person, today: time.Date) -> Bool {
+  claim result == rule.is_believable(event, person, today)
+
+  if not is_before_birth(event, person) { return true }
+
+  // A filler that's out of order says nothing against a plain death.
+  if (is_filler(event) or is_filler(person.born)) and has_plain_death(person, today) { return true }
+
+  // Any other date may be only a slip, which is no reason to hide someone who held no deed.
+  person.deeds.is_empty() and not is_filler(event)
 }
 
 // Office systems write these days for "none".
@@ -186,31 +136,36 @@ const fillers: List<time.Date> = [
   time.Date { year: 1970, month: 1, day: 1 },
 ]
 
-fn is_filler(event: PartialDate?) -> Bool { event is some(:day(day)) and fillers.has(day) }
+fn is_filler(event: PartialDate?) -> Bool {
+  claim result == rule.is_filler(event)
 
-// A date before the birth may be only a slip, which is no reason to hide someone who held no deed.
-// And a filler that's out of order says nothing against a plain death.
-fn casts_doubt(event: PartialDate?, person: Person, is_death_plain: Bool) -> Bool {
-  if is_death_plain and (is_filler(event) or is_filler(person.born)) { return false }
-  is_before_birth(event, person) and (not person.deeds.is_empty() or is_filler(event))
+  event is some(:day(day)) and fillers.has(day)
+}
+
+fn is_in_future(event: PartialDate?, today: time.Date) -> Bool {
+  claim result == rule.is_in_future(event, today)
+
+  event is some(date) and PartialDate.day(today).is_surely_before(date)
+}
+
+fn is_before_birth(event: PartialDate?, person: Person) -> Bool {
+  claim result == rule.is_before_birth(event, person)
+
+  event is some(date) and person.born is some(birth) and date.is_surely_before(birth)
 }
 
 pub fn has_dates_out_of_order(person: Person) -> Bool {
   is_before_birth(person.died, person) or is_before_birth(person.interment?.date, person)
 }
 
-fn is_before_birth(event: PartialDate?, person: Person) -> Bool {
-  event is some(date) and person.born is some(birth) and date.is_surely_before(birth)
-}
-
 spec fn are_real_dates_in_order(person: Person) -> Bool {
   real = Person { ..person, born: unless_filler(person.born) }
-  not precedes_birth(unless_filler(person.died), real)
-    and not precedes_birth(unless_filler(person.interment?.date), real)
+  not rule.is_before_birth(unless_filler(person.died), real)
+    and not rule.is_before_birth(unless_filler(person.interment?.date), real)
 }
 
 spec fn unless_filler(event: PartialDate?) -> PartialDate? {
-  if means_none(event) { none } else { event }
+  if rule.is_filler(event) { none } else { event }
 }
 
 spec fn is_in_lifetime(event: PartialDate?, person: Person, today: time.Date) -> Bool {
@@ -220,5 +175,5 @@ spec fn is_in_lifetime(event: PartialDate?, person: Person, today: time.Date) ->
 
 spec fn is_plainly_past(event: PartialDate?, today: time.Date) -> Bool {
   date = event else return true
-  date.year_number() < today.year and not means_none(event)
+  date.year_number() < today.year and not rule.is_filler(event)
 }

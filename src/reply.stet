@@ -4,7 +4,6 @@ import unicode
 import ./dates { PartialDate }
 import ./directory { Directory, Listing }
 import ./intent { as_meant }
-import ./punycode
 import ./records { Label, Person, Plot }
 import ./search
 import ./spelling

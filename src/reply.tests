@@ -5,6 +5,7 @@ import random
 import time
 import ./fixtures
 import ./idn_client
+import ./punycode
 import ./records { Records }
 
 type Word = ann | amy | lee | li
