@@ -7,91 +7,15 @@ import ./privacy_rule as rule
 import ./records { Label, Person, Plot, Records }
 import ./spelling
 
-// Only `publish` can make one of these, and a Directory can be made from nothing else.
-pub type PublicRecords {
-  pub readonly cemetery: Label,
-  pub readonly plots: List<Plot>,
-  pub readonly people: List<Person>,
-  pub readonly unlisted_graves: List<Text>,  // a plot key for each place that someone else takes
-}
-  claim every person in @people { not rule.may_be_alive(person) }
-
-pub fn publish(all: Records, today: time.Date) -> PublicRecords {
-  // Those who are recorded as dead are all kept, as they were written, and nobody else is.
-  claim result.people == all.people.filter(person => rule.is_recorded_dead(person, today))
-  claim result.cemetery == all.cemetery and result.plots == all.plots
-
-  // Of the others, all that's kept is the plot of each who holds no deed, if that plot has places.
-  claim result.unlisted_graves
-    == all.people.filter_map(person => rule.unlisted_grave(person, all.plots, today))
-
-  people = all.people.filter(person => standing(person, today) is :dead)
-  with_places = records.keys_with_places(all.plots)
-  unlisted_graves = all.people.filter_map(person => unlisted_grave(person, with_places, today))
-  PublicRecords { cemetery: all.cemetery, plots: all.plots, people, unlisted_graves }
-}
-
-// Returns the key of the plot in which this person takes a place without being shown. A deed holder
-// never does, since the count of free places would give them away.
-fn unlisted_grave(person: Person, with_places: Set<Text>, today: time.Date) -> Text? {
-  if not person.deeds.is_empty() or standing(person, today) is :dead { return none }
-  key = spelling.plot_key(try person.interment?.plot)
-  if with_places.has(key) { key } else { none }
-}
-
 // A doubtful person is treated as living, but their entry needs the cemetery's attention.
 pub type Standing = living | dead | doubtful
 
+// Only those who come out as dead are shown. src/privacy_harms.stet has more claims about this.
 pub fn standing(person: Person, today: time.Date) -> Standing {
   claim (result is :dead) == rule.is_recorded_dead(person, today)
-  claim if rule.may_be_alive(person) { result is not :dead }
 
   // Whoever is hidden despite a sign of death, even a filler, is brought to the cemetery's notice.
   claim if person.died is not none or person.interment is not none { result is not :living }
-
-  // A date of death in a year that's still to come doesn't expose anyone.
-  claim if person.died is some(date) and date.year_number() > today.year { result is not :dead }
-
-  // Nor does a death that's entered even a day in advance, or such a funeral without a death.
-  claim if person.died is some(:day(day)) and today < day { result is not :dead }
-  claim if person.interment?.date is some(:day(day))
-      and today < day
-      and person.dead != true
-      and (person.died is none or rule.is_filler(person.died)) {
-    result is not :dead
-  }
-
-  // A grave that's only reserved doesn't expose its holder, whatever fillers the office wrote.
-  claim if person.deeds.size > 0
-      and person.dead != true
-      and rule.is_filler(person.interment?.date)
-      and (person.died is none or rule.is_filler(person.died)) {
-    result is :doubtful
-  }
-
-  // Nobody is hidden if their death is recorded, in years between their birth's and this one.
-  claim if not rule.may_be_alive(person)
-      and is_in_lifetime(person.died, person, today)
-      and is_in_lifetime(person.interment?.date, person, today) {
-    result is :dead
-  }
-
-  // Neither a filler nor a booked funeral hides someone whose death is plain.
-  claim if rule.has_plain_death(person, today)
-      and person.dead != false
-      and not rule.is_in_future(person.died, today)
-      and (person.deeds.size == 0 or are_real_dates_in_order(person)) {
-    result is :dead
-  }
-
-  // No mistake in a birth can hide the grave of someone who held no deed.
-  claim if person.interment is some(interment)
-      and person.deeds.size == 0
-      and person.dead != false
-      and is_plainly_past(person.died, today)
-      and is_plainly_past(interment.date, today) {
-    result is :dead
-  }
 
   has_sign_of_death = person.dead == true or person.died is not none or person.interment is not none
   if not has_sign_of_death { return :living }
@@ -158,22 +82,34 @@ pub fn has_dates_out_of_order(person: Person) -> Bool {
   is_before_birth(person.died, person) or is_before_birth(person.interment?.date, person)
 }
 
-spec fn are_real_dates_in_order(person: Person) -> Bool {
-  real = Person { ..person, born: unless_filler(person.born) }
-  not rule.is_before_birth(unless_filler(person.died), real)
-    and not rule.is_before_birth(unless_filler(person.interment?.date), real)
+// Only `publish` can make one of these, and a Directory can be made from nothing else.
+pub type PublicRecords {
+  pub readonly cemetery: Label,
+  pub readonly plots: List<Plot>,
+  pub readonly people: List<Person>,
+  pub readonly unlisted_graves: List<Text>,  // a plot key for each place that someone else takes
+}
+  claim every person in @people { not rule.may_be_alive(person) }
+
+pub fn publish(all: Records, today: time.Date) -> PublicRecords {
+  // Those who are recorded as dead are all kept, as they were written, and nobody else is.
+  claim result.people == all.people.filter(person => rule.is_recorded_dead(person, today))
+  claim result.cemetery == all.cemetery and result.plots == all.plots
+
+  // Of the others, all that's kept is the plot of each who holds no deed, if that plot has places.
+  claim result.unlisted_graves
+    == all.people.filter_map(person => rule.unlisted_grave(person, all.plots, today))
+
+  people = all.people.filter(person => standing(person, today) is :dead)
+  with_places = records.keys_with_places(all.plots)
+  unlisted_graves = all.people.filter_map(person => unlisted_grave(person, with_places, today))
+  PublicRecords { cemetery: all.cemetery, plots: all.plots, people, unlisted_graves }
 }
 
-spec fn unless_filler(event: PartialDate?) -> PartialDate? {
-  if rule.is_filler(event) { none } else { event }
-}
-
-spec fn is_in_lifetime(event: PartialDate?, person: Person, today: time.Date) -> Bool {
-  date = event else return true
-  date.year_number() < today.year and (person.born?.year_number() else 0) < date.year_number()
-}
-
-spec fn is_plainly_past(event: PartialDate?, today: time.Date) -> Bool {
-  date = event else return true
-  date.year_number() < today.year and not rule.is_filler(event)
+// Returns the key of the plot in which this person takes a place without being shown. A deed holder
+// never does, since the count of free places would give them away.
+fn unlisted_grave(person: Person, with_places: Set<Text>, today: time.Date) -> Text? {
+  if not person.deeds.is_empty() or standing(person, today) is :dead { return none }
+  key = spelling.plot_key(try person.interment?.plot)
+  if with_places.has(key) { key } else { none }
 }
