@@ -1,5 +1,5 @@
 // What visitors may know, arranged for looking things up.
-part near
+part near, places
 
 import time
 import ./dates { PartialDate }
@@ -104,15 +104,6 @@ pub fn Directory.new(public: PublicRecords) -> Directory {
   }
 }
 
-fn count_each(keys: [Text]) -> Map<Text, Int> {
-  claim every key: Text { (result.get(key) else 0) == keys.count_of(key) }
-  claim every _, count in result { count >= 0 }
-
-  var counts = Map<Text, Int>()
-  for key in keys { counts.increment(key) }
-  counts
-}
-
 // People are listed by year of death, or else of burial, and those with neither come last.
 fn listing_order(person: Person) -> Int {
   date = person.died else person.interment?.date else return Int.max_value()
@@ -183,24 +174,6 @@ pub fn Directory.holders_of(self, plot: Plot) -> Listing {
   key = spelling.plot_key(plot.number)
   proof positions_select(@people, @by_deed.with_key(key), person => holds_deed_to(person, key))
   list(@people, @by_deed.with_key(key), max_in_plot)
-}
-
-// Takes the number of a plot, and how many places it has in all.
-pub fn Directory.free_places(self, number: Str, places: Places) -> Size {
-  claim result == max(places - @taken_at(spelling.plot_key(number)), 0)
-  claim 0 <= result <= places
-
-  // A family is never offered the place of someone who is shown as buried there.
-  claim if result > 0 {
-    result + @all_buried_at(spelling.plot_key(number)).size <= places
-  }
-
-  key = spelling.plot_key(number)
-  proof positions_select(@people, @by_grave.with_key(key), person => is_buried_at(person, key))
-  taken = @by_grave.with_key(key).size + (@unlisted_by_grave.get(key) else 0)
-
-  // Old graves often hold more than they were meant to.
-  max(places - taken, 0)
 }
 
 pub fn Directory.has_name(self, name: Str) -> Bool {
@@ -357,12 +330,6 @@ pub spec fn Directory.all_buried_at(self, key: Text) -> [Person] {
   @people.filter(person => is_buried_at(person, key))
 }
 
-pub spec fn Directory.taken_at(self, key: Text) -> Int {
-  @all_buried_at(key).size + @unlisted_at(key)
-}
-
-spec fn Directory.unlisted_at(self, key: Text) -> Int { @unlisted_by_grave.get(key) else 0 }
-
 pub spec fn Directory.all_holders_of(self, key: Text) -> [Person] {
   @people.filter(person => holds_deed_to(person, key))
 }
@@ -430,10 +397,6 @@ spec fn fits_date(person: Person, date: PartialDate) -> Bool {
     or every number in date.numbers() { has_term(person, number) }
 }
 
-spec fn takes_place(person: Person, key: Text, today: time.Date) -> Bool {
-  is_buried_at(person, key) and (person.deeds.size == 0 or rule.is_recorded_dead(person, today))
-}
-
 spec fn holds_deed_to(person: Person, key: Text) -> Bool {
   any number in person.deeds { spelling.plot_key(number) == key }
 }
@@ -472,31 +435,6 @@ proof fn positions_select(people: [Person], found: [Size], passes: fn(Person) ->
     last = people.size - 1
     rest = if found.last() == last { found[..found.size - 1] } else { found }
     positions_select(people[..last], rest, passes)
-  }
-}
-
-// Each interment in the file takes a place, unless it's a deed holder's who is treated as living.
-pub proof fn interments_take_places(all: Records, today: time.Date, key: Text) {
-  require records.has_places(all.plots, key)
-
-  spec public = privacy.publish(all, today)
-  claim if Directory.new(public) returns cemetery {
-    cemetery.taken_at(key) == all.people.count(person => takes_place(person, key, today))
-  }
-
-  listed_and_unlisted_add_up(all.people, all.plots, today, key)
-}
-
-proof fn listed_and_unlisted_add_up(people: [Person], plots: [Plot], today: time.Date, key: Text) {
-  require records.has_places(plots, key)
-
-  spec listed = people.filter(person => rule.is_recorded_dead(person, today))
-  spec unlisted = people.filter_map(person => rule.unlisted_grave(person, plots, today))
-  claim listed.count(person => is_buried_at(person, key)) + unlisted.count_of(key)
-    == people.count(person => takes_place(person, key, today))
-
-  if people.size > 0 {
-    listed_and_unlisted_add_up(people[..people.size - 1], plots, today, key)
   }
 }
 
