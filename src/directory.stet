@@ -228,8 +228,7 @@ spec fn are_positions_of(found: [Size], people: [Person], passes: fn(Person) -> 
 
 // Looking up the ascending positions of those who pass a test is the same as filtering by it.
 proof fn positions_select(people: [Person], found: [Size], passes: fn(Person) -> Bool) {
-  require index.is_ascending(found), every at in found { at < people.size }
-  require every at, person in people { found.has(at) == passes(person) }
+  require are_positions_of(found, people, passes)
   claim found.map(at => people[at]) == people.filter(passes)
 
   if people.size > 0 {

@@ -15,16 +15,16 @@ pub fn Directory.readings(self, query: Str) -> List<Reading> {
 pub fn Directory.search(self, readings: [Reading]) -> Listing {
   claim result.is_of(@all_matching(readings), 50)
 
-  // Nobody is listed more often than the file has them.
-  claim every person in result.shown { result.shown.count_of(person) <= @people.count_of(person) }
-  claim result.total == @people.count(person => is_match(person, readings))
-  claim result.shown.size == min(result.total, 50)
-  claim every person in result.shown { @people.has(person) and is_match(person, readings) }
-  claim if result.shown.size == result.total {
-    every person in @people {
-      if is_match(person, readings) { result.shown.has(person) }
-    }
-  }
+  list(@people, @ranked_matches(readings).ranked, max_candidates)
+}
+
+// The positions of everyone who matches, in two orders.
+type Matches { ascending: List<Size>, ranked: List<Size> }
+
+fn Directory.ranked_matches(self, readings: [Reading]) -> Matches {
+  claim are_positions_of(result.ascending, @people, person => is_match(person, readings))
+  claim every at in result.ranked { at < @people.size }
+  claim result.ranked.map(at => @people[at]) == @all_matching(readings)
 
   (found, exact) = @matches(readings)
 
@@ -33,7 +33,7 @@ pub fn Directory.search(self, readings: [Reading]) -> Listing {
   ranked = move_to_front(found, exact)
   proof exact_names_come_first(self, readings, found, exact)
 
-  list(@people, ranked, max_candidates)
+  Matches { ascending: found, ranked }
 }
 
 // Returns the positions of everyone who matches, and of those who match by their exact name.
@@ -143,6 +143,12 @@ fn move_to_front(found: [Size], favored: [Size]) -> List<Size> {
 // What follows says who should match, by looking at everyone and using no index.
 
 pub spec fn Directory.all_matching(self, readings: [Reading]) -> [Person] {
+  // It has just those who match, each as often as the file has them.
+  claim result.size == @people.count(person => is_match(person, readings))
+  claim every person: Person {
+    result.count_of(person) == if is_match(person, readings) { @people.count_of(person) } else { 0 }
+  }
+
   // Nobody is missed by a reading that has their name, and no date or plot but their own.
   claim every person in @people {
     if any reading in readings { describes(reading, person) } { result.has(person) }

@@ -5,12 +5,9 @@ part of directory
 pub fn Directory.search_near(self, readings: [Reading]) -> Listing {
   claim result.is_of(@all_matching(readings) + @all_near(readings), 50)
 
-  (found, exact) = @matches(readings)
-  matching = move_to_front(found, exact)
-  proof exact_names_come_first(self, readings, found, exact)
-
-  near = @near_positions(readings, found)
-  list(@people, matching + near, max_candidates)
+  Matches { ascending, ranked } = @ranked_matches(readings)
+  near = @near_positions(readings, ascending)
+  list(@people, ranked + near, max_candidates)
 }
 
 fn Directory.near_positions(self, readings: [Reading], matching: [Size]) -> List<Size> {
