@@ -1,5 +1,5 @@
-// Computing takes no time in a scene, so the real server's lines never fill there. This one sleeps
-// for a second in each of two lines, and takes the first byte that a client sends for its address.
+// Computing takes no time in a scene, so the real server's queues never fill there. This one sleeps
+// for a second in each of two queues, and takes the first byte that a client sends for its address.
 import server/listener
 import server/scenarios { write_bytes }
 
@@ -19,8 +19,8 @@ fn sleepy_server() -> u8 {
     connection => {
       if connection.read_line(9).first() is some(address) {
         client = Client { socket: connection.socket, address }
-        for line in ["first", "second"] {
-          _ = in_turn(client, line, 1, () => tasks.sleep(1s)) else fail listener.EndReason.full
+        for queue in ["first", "second"] {
+          _ = run_in_turn(client, queue, 1, () => tasks.sleep(1s)) else fail listener.EndReason.full
         }
       }
 
@@ -52,7 +52,7 @@ test "nobody is dismissed while a slot is free" with scenarios {
   })
 }
 
-test "the address with the most in line loses its newest" with scenarios {
+test "the address with the most queued loses its newest" with scenarios {
   (names, loser) = each(
     (["a1", "a2", "a3", "b1"], "a3"),
     (["b1", "b2", "b3", "a1"], "b3"),

@@ -26,7 +26,7 @@ pub const options: listener.Options = listener.Options {
   // listener would refuse it, but then let it keep its slot for half a second.
   http: true,
 
-  // The listener's line for new clients moves by one a millisecond while those ahead send nothing
+  // The listener's queue for new clients moves by one a millisecond while those ahead send nothing
   // useful, so a burst of slow ones would hold up everyone.
   queues_new_callers: false,
 
@@ -34,7 +34,8 @@ pub const options: listener.Options = listener.Options {
   accept_queue_timeout: forever,
 }
 
-// Gives the listener its next client, once no search that's waiting in line is in that one's way.
+// Gives the listener its next client, once no search that's waiting in a queue is in that one's
+// way.
 pub fn accept(socket: net.Conn, slot_count: Int) -> Net.accept {
   outcome = Net.accept(socket)
   if outcome is :ok(newcomer) {
@@ -63,21 +64,21 @@ pub fn handle_connection(
 
   connection.mark_idle()  // A shutdown doesn't wait for a client that hasn't asked anything.
   line = connection.read_line(max_line_size)
-  answer = answer_in_turn(cemetery, line, client) else fail listener.EndReason.full
+  answer = answer_or_give_up(cemetery, line, client) else fail listener.EndReason.full
   connection.send(answer)
 }
 
-// Broad searches and those for near matches wait for a core of their own, so that they hold up no
-// other query, and only a few hold memory at once. Addresses take turns. Returns none if a wait is
-// too long or is canceled, or if the client has to give up its slot.
-fn answer_in_turn(cemetery: Directory, line: [u8], client: Client) -> Text? {
+// Slow queries and searches for near matches queue for a core of their own, so that they hold up no
+// other query, and only a few hold memory at once. Returns none if a wait is too long or is
+// canceled, or if the client has to give up its slot.
+fn answer_or_give_up(cemetery: Directory, line: [u8], client: Client) -> Text? {
   claim if result is some(answer) { answer == reply.answer(cemetery, line) }
   claim if result is none {
     triage.is_slow(cemetery, line) or reply.answer_without_near(cemetery, line) is none
   }
 
-  plain = if triage.is_slow(cemetery, line) {
-    try in_turn(
+  without_near = if triage.is_slow(cemetery, line) {
+    try compute_in_turn(
       client,
       "broad searches",
       cores.count(),
@@ -87,8 +88,9 @@ fn answer_in_turn(cemetery: Directory, line: [u8], client: Client) -> Text? {
     reply.answer_without_near(cemetery, line)
   }
 
-  // Near matches have their own line, and leave a core free, so that a match doesn't wait for them.
-  plain else in_turn(
+  // Near matches have their own queue, and leave a core free, so that a match doesn't wait for
+  // them.
+  without_near else compute_in_turn(
     client,
     "near matches",
     max(cores.count() - 1, 1),
@@ -96,10 +98,16 @@ fn answer_in_turn(cemetery: Directory, line: [u8], client: Client) -> Text? {
   )
 }
 
-fn in_turn<R: Copy + Owned>(client: Client, queue: Str, at_once: Int, work: pure fn() -> R) -> R? {
+// Does the work on another core, once the client has its turn in this queue.
+fn compute_in_turn<R: Copy + Owned>(
+  client: Client,
+  queue: Str,
+  at_once: Int,
+  work: pure fn() -> R,
+) -> R? {
   claim if result is some(done) { identical(done, work()) }
 
-  try lobby.in_turn(client, queue, at_once, () => cores.compute(work))
+  try lobby.run_in_turn(client, queue, at_once, () => cores.compute(work))
 }
 
 // The listener calls this whenever a connection ends, unless handle_connection returned normally.
