@@ -134,6 +134,23 @@ since the grave may only be reserved. To record a true death or burial on one of
 With a million people, it starts in 6 to 10 seconds and uses under 1 GB. Looking for near matches
 usually takes 5 to 30 ms, and the slowest search that was tried took about 0.2 seconds.
 
+## Running the tests and proofs
+Run these from the project's top. A change has to pass the last two.
+
+    stet test                        # the quick tests, while you work
+    stet prove --thorough            # every proof
+    stet test --thorough --scripts   # every test, and test/run.stet on real sockets
+
+The scripts in slow/ aren't among those, since they take minutes or need a quiet machine. Each exits
+with 0 if it passes. They write a large file where they're run, so give them a scratch folder:
+
+    stet build
+    export PROGRAM="$PWD/tmp/main" PORT=4344
+    mkdir -p tmp/slow && cd tmp/slow
+    stet run ../../slow/million.stet
+    stet run ../../slow/short_queries.stet
+    python3 ../../slow/floods.py
+
 ## What's proved
 The numbers in brackets are the rules in NOTES.md. The proofs don't rule out a panic, and they all
 rely on three jobs that are only tested:

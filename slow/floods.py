@@ -1,8 +1,7 @@
 #!/usr/bin/env python3
 """Floods a server that has a million people, from many loopback addresses.
 
-The gate doesn't run this. Run it as slow/million.stet is run. It's in Python because a client in
-Stet can't choose its own address.
+The gate doesn't run this. README.md says how to.
 """
 import asyncio
 import json

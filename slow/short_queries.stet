@@ -1,8 +1,8 @@
 // Times a plot behind floods of queries that are short, but slow to make sense of. It needs a quiet
-// machine. Run it as slow/million.stet is run.
+// machine. README.md says how to run it.
 import net
 import settings
-import /test/run
+import /test/harness
 
 // It has plots numbered 1, 1 1 and so on, so that a search that ends in ones has many readings.
 fn cemetery() -> Text {
@@ -17,10 +17,9 @@ fn cemetery() -> Text {
 }
 
 fn wait_behind(port: net.Port, query: Str) -> Duration {
-  flood = run.connect_many(port, 400)
-  for client in flood { client.add("{query}\r\n") }
-  wait = run.ask(port, "A-7", "Plot:        A-7")
-  for client in flood { _ = run.read_reply(client) }
+  flood = harness.send_together(port, query, 400)
+  wait = harness.ask(port, "A-7", "Plot:        A-7")
+  for client in flood { _ = harness.read_reply(client) }
   wait
 }
 
@@ -40,7 +39,7 @@ fn compare_waits(port: net.Port, query: Str) -> (Duration, Duration) {
 
 fn main() {
   port = settings.port("PORT") else panic("PORT isn't set")
-  run.with_server(cemetery(), port, () => {
+  harness.with_server(cemetery(), port, () => {
     for query in ["\u{fdfa}".repeat(66), "xn--976c{"a".repeat(65)}", "smith{" 1".repeat(95)}"] {
       (wait, usual) = compare_waits(port, query)
       Console.print("behind {query.first_bytes(9)}, a plot took {wait}, against {usual}")
