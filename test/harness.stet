@@ -3,6 +3,7 @@
 import exec
 import io
 import net
+import sockets { Sockets }
 import tasks
 
 pub fn with_server<E>(records: Str, port: net.Port, max_files: Int = 8192, check: fn() fails E) {
@@ -60,6 +61,14 @@ pub fn expect_prompt_answer(
 ) {
   elapsed = ask(port, query, expected)
   if elapsed > 500ms { panic("other clients held up an answer for {elapsed}") }
+}
+
+// Other clients are at 127.0.0.1.
+pub fn connect_from_other_address(port: net.Port) -> net.Conn {
+  :ok(client) = Sockets.open(:ipv4) else panic("a socket didn't open")
+  if Sockets.bind(client, "127.0.0.2", 0) is not :done { panic("127.0.0.2 can't be used") }
+  if Sockets.connect(client, "127.0.0.1", port) is not :connected { panic("it didn't connect") }
+  client
 }
 
 pub fn connect_many(port: net.Port, count: Size) -> List<net.Conn> {

@@ -4,8 +4,8 @@ import settings
 import tasks
 import ./floods { check_floods_that_take_every_slot, check_near_floods }
 import ./harness {
-  ask, cemetery_of, connect_many, expect_prompt_answer, expect_reply, keep_sending, send_together,
-  with_server,
+  ask, cemetery_of, connect_from_other_address, connect_many, expect_prompt_answer, expect_reply,
+  keep_sending, read_reply, send_together, with_server,
 }
 
 const people_count = 300_000
@@ -55,6 +55,21 @@ fn check_floods(port: net.Port) {
     expect_prompt_answer(port, "smith 1950 A-0", "{people_count / 100} people match")
     for client in flood { expect_reply(client, expected) }
   }
+}
+
+// One address's flood of broad searches doesn't put another address at the back of the queue.
+fn check_turns(port: net.Port) {
+  flood = send_together(port, "john smith", 400)
+  expect_prompt_answer(port)  // By now, the server has read the flood's queries.
+
+  other = connect_from_other_address(port)
+  other.add("john smith\r\n")
+  answer = read_reply(other)
+  waiting = flood.count(client => net.read_would_block(client))
+  if waiting <= flood.size / 2 { panic("it was answered with only {waiting} still waiting") }
+
+  if not answer.contains("it shows 50 of {people_count} people") { panic("it got {answer}") }
+  if not flood.all(client => read_reply(client) == answer) { panic("the flood got other answers") }
 }
 
 fn check_slow_clients(port: net.Port) {
@@ -125,6 +140,7 @@ fn main() {
     check_largest_queries(port)
     check_floods(port)
     check_near_floods(port, people_count, 50)
+    check_turns(port)
     check_slow_clients(port)
   })
 
