@@ -1,12 +1,17 @@
 # Burial Plot Whois Server
 
-A WHOIS server (RFC 3912) for a cemetery. A visitor sends a name or a plot number, and is told who
-is buried where, and when. A deed holder who isn't recorded as dead never appears.
+This is a WHOIS server (RFC 3912) for a cemetery. Someone who is looking for a relative's grave
+sends it a name or a plot number, and is told who is buried where, and when. It answers from a file
+that the cemetery supplies. A deed holder, who owns the right to use a plot, never appears unless
+the file records them as dead.
+
+To try it on the sample file, run this from the project's top:
 
     stet build
     tmp/main --listen 127.0.0.1:4343 --records sample/elm-hill.json
 
-Ask it with any WHOIS client (whose usual port is 43), or from bash:
+It runs until you stop it. Ask it with any WHOIS client (whose usual port is 43), or from bash in a
+second terminal:
 
     $ exec 3<>/dev/tcp/127.0.0.1/4343; printf 'smith\r\n' >&3; cat <&3
     % Elm Hill Cemetery
@@ -42,14 +47,6 @@ says so, and gives the total.
 
 Queries and answers are in UTF-8. Some clients send Müller as `xn--mller-kva`, so each piece of a
 query between spaces or dots that begins with `xn--` is first decoded (RFC 3492), if it can be.
-
-A query may have 512 bytes. A client has 10 seconds to begin it and 10 more to finish it, and is
-dropped if it then reads nothing for 10 seconds.
-
-Each client takes a slot, of which 1,024 open files allow 704. Broad searches and those for near
-matches wait in line, for up to 30 seconds. If a new client finds every slot taken, one of those is
-told that the server is busy, to make room. Other queries are answered in the order that they come,
-so each client that floods the server with them can delay a visitor by about half a millisecond.
 
 ## Free places
 If the file gives a plot's `places`, the plot's answer has one more line, after its `Location`, or
@@ -94,8 +91,8 @@ other numbers must fit. A reading with no word of two or more letters allows no 
 else is forgiven.
 
 ## The cemetery's file
-It's JSON, and sample/elm-hill.json is an example. The server reads it once, so restart it after a
-change. If the file has a mistake, the server says where, and exits with 2.
+The file is JSON, and sample/elm-hill.json is an example. The server reads it once, so restart it
+after a change. If the file has a mistake, the server says where, and exits with 2.
 
 | Object | Fields (`?` is optional) |
 |-|-|
@@ -114,25 +111,56 @@ with someone who is buried. "The future" is judged once, by the date in UTC when
 Texts are shown as they're written. So keep living people out of a plot's `location`, and give joint
 deed holders an entry each.
 
-A person is **recorded as dead** by `died`, by an `interment`, or by `"dead": true`. Their death is
-**plain** if the entry has `"dead": true`, or a date of death or burial that's neither a filler nor
-in the future. But they're treated as living if the entry also has `"dead": false` or a death in the
-future, or a burial in the future when their death isn't plain.
+## Who counts as dead
+The server shows only those who are **recorded as dead**. It treats everyone else as living, and
+leaves them out of every answer. Only a person's own entry counts. Great age doesn't, and nor does
+sharing a name with someone who is buried.
 
-A death or burial before their birth has that effect too, if they hold a deed or that date is a
-filler. It doesn't if their death is plain and either of those two dates is a filler. Those who are
-shown have their dates as written. As it starts, the server logs the position of each entry that's
-treated as living despite a sign of death. It also logs, as needing to be corrected, each one that's
-shown with a death or burial before the birth.
+The rule uses three terms:
 
-Office systems write a **filler** for "none": 1753-01-01, 1899-12-30, 1900-01-01 or 1970-01-01. No
-others are recognized, so any other past date is taken for a real one. A `died` that's a filler
-doesn't record a death by itself. Nor does a deed holder's interment that's dated with a filler,
-since the grave may only be reserved. To record a true death or burial on one of those days, add
-`"dead": true`.
+- A **filler** is a date that office systems write for "none". There are four: 1753-01-01,
+  1899-12-30, 1900-01-01 and 1970-01-01. Any other past date is taken for a real one.
+- A date is **in the future** if it's after the day, in UTC, on which the server started. The server
+  doesn't look again until it's restarted.
+- A death is **plain** if the entry has `"dead": true`, or a date of death or burial that's neither
+  a filler nor in the future.
 
-With a million people, it starts in 6 to 10 seconds and uses under 1 GB. Looking for near matches
-usually takes 5 to 30 ms, and the slowest search that was tried took about 0.2 seconds.
+To see whether someone is shown, go down this table, and stop at the first row that fits their
+entry.
+
+| | If | They are |
+|-|-|-|
+| 1 | It has `"dead": false`, or a date of death in the future. | hidden |
+| 2 | They hold a deed, a death or burial is dated before their birth, and neither it nor the birth is a filler. | hidden |
+| 3 | Their death is plain. | shown |
+| 4 | It has no interment, or one that's in the future. | hidden |
+| 5 | They hold a deed and their interment is dated with a filler, so the grave may only be reserved. | hidden |
+| 6 | It has a filler for a death or burial that would be before their birth. | hidden |
+| 7 | None of those fits, so they have an interment and nothing speaks against it. | shown |
+
+So a funeral that's booked in advance doesn't hide someone whose date of death has been entered. If
+someone really did die or was buried on a filler's day, add `"dead": true`. Those who are shown have
+their dates as written.
+
+As it starts, the server logs the entries that need a second look. It gives their positions, such as
+`people[0]` for the first, and never a name. It logs anyone who is treated as living although their
+entry has `died`, an `interment` or `"dead": true`. It also logs, as needing to be corrected, anyone
+who is shown with a death or burial before their birth.
+
+## Limits and speed
+A query may have 512 bytes. A client has 10 seconds to begin it and 10 more to finish it, and is
+dropped if it then reads nothing for 10 seconds.
+
+Each client takes a slot, of which 1,024 open files allow 704. Broad searches and those for near
+matches wait in queues, for up to 30 seconds. If a new client finds every slot taken, one of those
+is told that the server is busy, to make room. Other queries are answered in the order that they
+come, so each client that floods the server with them can delay a visitor by about half a
+millisecond.
+
+With a million people, the server starts in 6 to 10 seconds. Its memory depends on the number of
+plots too. It peaked at about 0.85 GB with those people in 400,000 plots, and at about 1.1 GB with a
+plot for each. Looking for near matches usually takes 5 to 30 ms, and the slowest search that was
+tried took about 0.2 seconds.
 
 ## Running the tests and proofs
 Run these from the project's top. A change has to pass the last two.
@@ -152,8 +180,9 @@ with 0 if it passes. They write a large file where they're run, so give them a s
     python3 ../../slow/floods.py
 
 ## What's proved
-The numbers in brackets are the rules in NOTES.md. The proofs don't rule out a panic, and they all
-rely on three jobs that are only tested:
+The compiler proves the rules below for every file and every query. The numbers in brackets are
+those of the rules in NOTES.md. The proofs don't rule out a panic, and they all rely on
+three jobs that are only tested:
 
 - Reading the file's JSON and dates.
 - Working out what a query or a name says: its punycode, whether it ends in `?`, and its words,
@@ -200,7 +229,7 @@ Given those, these rules are proved:
   tested.
 - **One line gets one answer (6).** A connection's handler reads at most one line, and sends nothing
   but the answer to that line, at most once. It has sent it unless it fails, as it does when the
-  client is cut off or leaves, or a broad search or one for near matches gets no turn.
+  client is cut off or leaves, or its query waits in a queue and gets no turn.
 - **A file is used whole or not at all (7).** Once its JSON is decoded, it's accepted exactly if its
   plots have different numbers with a digit, and every person has a name with a word, a plot, no
   unknown plot and no repeated deed. Visitors are answered only from a file that was accepted.
@@ -211,39 +240,43 @@ read. If the checks on the file ever let through a person whose plot doesn't exi
 record would panic, which ends just that connection.
 
 ## What's only tested
-- Decoding the JSON and its dates, including refusing a file that's cut off.
-- How a name, a query or a plot's number is split into words and initials. Every letter is tried in
-  both cases, every symbol beside a number, and every kind of space around a call for help.
-- Which readings a query has, apart from that its plain words are always one.
-- How many differences a person has from a search, which is compared with a plain model. Slips are
-  compared with making every one that's possible.
-- Decoding punycode, which is tried on the RFC's samples and against an encoder.
-- The layout of one person's record, row or entry, including that it has their own dates and plot,
-  and that an answer is plain text. Answers are compared with a plain model, on generated cemeteries
-  and on one whose lists are cut.
-- That adding `places` changes nothing but that one line (10). Answers with and without them are
-  compared on generated cemeteries.
-- That an answer has at most 128 KB, which is tried with the longest texts and lists of 1,000.
-- That slow clients are cut off and hold up nobody (5), and their errors. On real sockets, an answer
-  has to come within half a second behind a burst of 3,000 slow clients, when slow clients have
-  every slot, even ones that keep sending after their line, and beside 200 that trickle at a
-  server with 300,000 people.
-- That no query holds up others (5), and which searches are broad.
-  A plot or a narrow search has to be answered as quickly
-  behind 100 queries that match everyone, or that are full of dates, numbers or punycode. The same
-  goes for 50 searches for near matches, which mustn't hold up a broad match either. That's
-  tried with 300,000 people, and by slow/million.stet with a million and 100 searches. The work of
-  reading a query outside the lines is counted, for generated texts that are repeated to fill it.
-  slow/short_queries.stet times a plot behind 400 such queries.
-- That no flood shuts a visitor out (5), and who gives up a slot.
-  A plot, the instructions and a narrow search have to come within
-  half a second behind three times as many searches as slots, whose clients wait, half-close, hang
-  up, reset or keep sending. None of those may be refused if they all fit. slow/floods.py keeps up
-  floods of as many as 1,500 clients, from many addresses, among a million people.
-- That the connection closes, and that the log has the positions of doubtful entries and of those to
-  correct, and neither a query nor a living person's name.
+These parts of reading a file and answering a query are tested, and not proved:
 
-That addresses take turns at broad searches was only measured by hand. Behind 500 that each matched
-300,000 people, another took 40 ms from a different address, and 3.4 seconds from the same one.
-Among a million, behind 100 contrived searches for near matches, another such search took 33 ms from
-a different address, and 5.4 seconds from the same one.
+- The JSON and its dates are decoded, and a file that's cut off anywhere is refused.
+- A name, a query or a plot's number is split into words and initials. Every letter is tried in both
+  cases, every symbol beside a number, and every kind of space around a call for help.
+- A query has the right readings. It's only proved that its plain words are always one of them.
+- A person's differences from a search are compared with a plain model. Slips are compared with
+  making every one that's possible.
+- Punycode is tried on the RFC's samples and against an encoder.
+- One person's record, row or entry has their own dates and plot, and an answer is plain text.
+  Answers are compared with a plain model, on generated cemeteries and on one whose lists are cut.
+- Adding `places` changes nothing but that one line (10). Answers with and without them are compared
+  on generated cemeteries.
+- An answer has at most 128 KB. That's tried with the longest texts and lists of 1,000.
+- The connection closes. The log has the positions of doubtful entries and of those to correct, and
+  neither a query nor a living person's name.
+
+All of rule 5, that other clients don't keep a visitor waiting, is only tested too:
+
+- Slow and overlong requests are cut off, with an error. On real sockets, an answer has to come
+  within half a second behind a burst of 3,000 slow clients, when slow clients have every slot, even
+  ones that keep sending after their line, and beside 200 that trickle at a server with 300,000
+  people.
+- Slow queries are sent to a queue. A plot or a narrow search has to be answered within half a
+  second behind 100 queries that match everyone, or that are full of dates, numbers or punycode. The
+  same goes for 50 searches for near matches, which mustn't hold up a broad match either. That's
+  tried with 300,000 people, and by slow/million.stet with a million and 100 searches.
+- Queries that don't go to a queue are quick. Their work is counted, for generated texts that are
+  repeated to fill a query, and slow/short_queries.stet times a plot behind 400 such queries.
+- Addresses take turns at broad searches. Behind 400 from one address that each match 300,000
+  people, one from another address has to be answered while most of them still wait.
+- A waiting search gives up its slot to a new client. A plot, the instructions and a narrow search
+  have to come within half a second behind three times as many searches as slots, whose clients
+  wait, half-close, hang up, reset or keep sending. None of those may be refused if they all fit.
+  slow/floods.py keeps up floods of as many as 1,500 clients, from many addresses, among a million
+  people.
+
+That addresses also take turns at near matches was only measured by hand. Among a million people,
+behind 100 contrived searches for them, another such search took 33 ms from a different address, and
+5.4 seconds from the same one.

@@ -67,3 +67,24 @@ pub spec fn unlisted_grave(person: Person, plots: [Plot], today: time.Date) -> T
   is_hidden_without_deed = not is_recorded_dead(person, today) and person.deeds.size == 0
   if is_hidden_without_deed and records.has_places(plots, key) { key } else { none }
 }
+
+// README.md gives the rule as a table, in which the first row that fits decides.
+pub proof fn the_table_is_the_rule(person: Person, today: time.Date) {
+  claim is_shown_by_table(person, today) == is_recorded_dead(person, today)
+}
+
+spec fn is_shown_by_table(person: Person, today: time.Date) -> Bool {
+  buried = person.interment?.date
+  holds_deed = person.deeds.size > 0
+  early = [person.died, buried].filter(event => is_before_birth(event, person))
+
+  if person.dead == false or is_in_future(person.died, today) { return false }
+  if holds_deed and not is_filler(person.born) and (any event in early { not is_filler(event) }) {
+    return false
+  }
+
+  if has_plain_death(person, today) { return true }
+  if person.interment is none or is_in_future(buried, today) { return false }
+  if holds_deed and is_filler(buried) { return false }
+  every event in early { not is_filler(event) }
+}
