@@ -1,13 +1,11 @@
 // What holds all the way from the cemetery's file to an answer: the living leave no trace, and the
 // dead are found. These are proofs, so none of this runs.
+part of reply
+
 import time
-import ./directory { Directory }
 import ./privacy
 import ./privacy_rule as rule
-import ./records { Person, Records }
-import ./reply { answer }
-import ./search
-import ./spelling
+import ./records { Records }
 
 // Removing someone who is treated as living from the file changes no byte of the answer to any
 // query. That includes someone whose record of death is in doubt. The one exception is someone who

@@ -1,10 +1,8 @@
 // The two harms that judging who is dead must never do. They're stated case by case, and not by
 // `is_recorded_dead`, so that they'd catch a mistake in that rule too. None of this runs.
-import time
-import ./dates { PartialDate }
+part of privacy_rule
+
 import ./privacy { standing }
-import ./privacy_rule { has_plain_death, is_before_birth, is_filler, is_in_future, may_be_alive }
-import ./records { Person }
 
 pub proof fn the_living_are_not_exposed(person: Person, today: time.Date) {
   // Nobody is shown unless their entry says that they're dead.

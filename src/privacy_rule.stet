@@ -1,6 +1,8 @@
 // README.md's rule for who may be shown. None of this runs. src/privacy.stet is proved to follow
 // it, and a function there is checked by the one of the same name here. Neither may share the
 // other's helpers, or one slip would change both.
+part privacy_harms
+
 import time
 import ./dates { PartialDate }
 import ./records { Person, Plot }

@@ -1,5 +1,7 @@
 // Turns a query into the text that's sent back. A line that begins with % is a remark, as is usual
 // in WHOIS.
+part guarantees
+
 import unicode
 import ./dates { PartialDate }
 import ./directory { Directory, Listing }
