@@ -105,9 +105,6 @@ Each person has one entry, with an interment, deeds or both. An interment is a b
 place, and not a reservation. Put a former name in `name`, so that it's found too. A text may have
 200 bytes. A date is `"1980"`, `"1980-03"` or `"1980-03-02"`. Leave out one that isn't known.
 
-Only a person's own entry records their death. Great age doesn't count, and nor does sharing a name
-with someone who is buried. "The future" is judged once, by the date in UTC when the server starts.
-
 Texts are shown as they're written. So keep living people out of a plot's `location`, and give joint
 deed holders an entry each.
 
@@ -120,8 +117,8 @@ The rule uses three terms:
 
 - A **filler** is a date that office systems write for "none". There are four: 1753-01-01,
   1899-12-30, 1900-01-01 and 1970-01-01. Any other past date is taken for a real one.
-- A date is **in the future** if it's after the day, in UTC, on which the server started. The server
-  doesn't look again until it's restarted.
+- A date is **in the future** if it's after the day, in UTC, on which the server started. A year or
+  a month is only if all of it is. The server doesn't look again until it's restarted.
 - A death is **plain** if the entry has `"dead": true`, or a date of death or burial that's neither
   a filler nor in the future.
 
@@ -181,8 +178,8 @@ with 0 if it passes. They write a large file where they're run, so give them a s
 
 ## What's proved
 The compiler proves the rules below for every file and every query. The numbers in brackets are
-those of the rules in NOTES.md. The proofs don't rule out a panic, and they all rely on
-three jobs that are only tested:
+those of the rules in NOTES.md. The proofs don't rule out a panic, and they all rely on three jobs
+that are only tested:
 
 - Reading the file's JSON and dates.
 - Working out what a query or a name says: its punycode, whether it ends in `?`, and its words,
